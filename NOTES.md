@@ -1,0 +1,29 @@
+# Notes
+
+## Open questions
+SPEC.md leaves these open. Each has the answer that the program gives today.
+
+1. **Is a guarantee for each evening, or for the whole run?** The agreement has to say which. One
+   that's `per_evening` is compared evening by evening, so a full house doesn't offset an empty one.
+   One that's `per_run` is compared once, with the run's total.
+2. **Is a holder's guarantee pooled across works?** No. Each agreement covers one work and is
+   compared by itself. The advance is pooled: it comes off all of that holder's royalties together.
+3. **Is a run's guarantee owed if the work was never performed?** No, since a work earns only when
+   it's performed. Score rental and coaching fees are still owed.
+4. **What if an advance is more than the royalties?** Nothing is refunded, and it doesn't come off
+   fees or anyone else's share. The invoice shows what's left of it.
+5. **What if an evening's permitted costs are more than its receipts?** Its works divide nothing,
+   guarantees still apply, and the loss isn't carried to another evening.
+6. **Do all currencies have cents?** The program assumes so. A run has one currency, which is only
+   a label, and every amount has two decimal places.
+
+## Rules that must always hold
+1. An evening's receipts, less only the permitted costs, are divided among its works to the cent, by
+   running time. A work that owes no royalty takes its share too.
+2. A work earns royalties only on evenings when it was performed.
+3. An agreement pays the greater of its percentage and its guarantee: never less, and never both.
+4. An advance is deducted once, and never leaves a holder owing money.
+5. The invoice's total is exactly its holders' shares, and each share is royalties, less the
+   advance, plus fees.
+6. Nobody is billed twice for an evening or an agreement, and nobody goes unpaid over a misspelled
+   title.
