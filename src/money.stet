@@ -1,0 +1,47 @@
+// Amounts of money, and the only arithmetic on them that rounds or can overflow.
+
+pub type Amount = Decimal(2)
+pub type Money = Amount where it >= 0
+
+// 2.5 means two and a half percent.
+pub type Percent = Decimal(4) where 0 <= it <= 100
+
+// A number of hours, weeks or copies.
+pub type Quantity = Decimal(2) where it >= 0
+
+// A total was more than a Money can hold, which is about 92 quadrillion.
+pub data TooLarge {}
+
+// Whether `rounded` is the whole number nearest to a fraction, with a half going up.
+pub spec fn is_nearest(rounded: Int, numerator: Int, denominator: Int) -> Bool {
+  -denominator < 2 * (rounded * denominator - numerator) <= denominator
+}
+
+pub fn add(a: Money, b: Money) -> Money {
+  claim fails == (a.units + b.units > Int.max_value())
+  claim if succeeds { result.units == a.units + b.units }
+
+  a.checked_add(b) else fail TooLarge {}
+}
+
+pub fn total(amounts: [Money]) -> Money {
+  claim fails == (amounts.sum(amount => amount.units) > Int.max_value())
+  claim if succeeds { result.units == amounts.sum(amount => amount.units) }
+
+  var sum: Money = 0
+  for amount in amounts { sum = add(sum, amount) }
+  sum
+}
+
+pub fn percent_of(amount: Money, percent: Percent) -> Money {
+  claim is_nearest(result.units, amount.units * percent.units, 1_000_000)
+  claim result <= amount
+
+  amount.mul_div(percent.units, 1_000_000, :half_up) else never
+}
+
+pub fn times(rate: Money, quantity: Quantity) -> Money {
+  claim if succeeds { is_nearest(result.units, rate.units * quantity.units, 100) }
+
+  rate.mul(quantity, :half_up) else fail TooLarge {}
+}
