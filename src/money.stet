@@ -33,6 +33,11 @@ pub fn total(amounts: [Money]) -> Money {
   sum
 }
 
+// How much more `amount` is than `threshold`, or zero if it isn't more.
+pub fn excess(amount: Money, threshold: Money) -> Money {
+  if amount > threshold { amount - threshold } else { 0 }
+}
+
 pub fn percent_of(amount: Money, percent: Percent) -> Money {
   claim is_nearest(result.units, amount.units * percent.units, 1_000_000)
   claim result <= amount

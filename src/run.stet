@@ -1,0 +1,28 @@
+// What the archive enters for one run of performances.
+import time
+import unicode
+import ./money { Money }
+import ./running_time { RunningTime }
+
+pub type Name = Text where not unicode.trim(it).is_empty(), "can't be blank"
+
+pub data Run {
+  company: Name,
+  currency: Name,
+  permitted_costs: List<Name> = [],  // The kinds of cost that may come off the receipts.
+  works: Map<Name, RunningTime>,     // Every work by its title, whether or not it owes a royalty.
+  evenings: List<Evening>,
+}
+
+pub data Evening {
+  date: time.Date,
+  label: Name? = none,  // Tells apart two performances on one date, such as "matinee".
+  program: Program,
+  receipts: Money,
+  costs: List<Cost> = [],
+}
+
+// The titles of the works that were really performed.
+pub type Program = List<Name> where it.size > 0, "needs at least one work"
+
+pub data Cost { kind: Name, amount: Money }

@@ -1,0 +1,27 @@
+// Small runs that the tests build on.
+import time
+import ./money { Money }
+import ./run { Evening, Program, Run }
+import ./running_time { RunningTime }
+
+pub fn march(day: Int) -> time.Date { time.Date.of(2027, 3, day) else panic("not a day in March") }
+
+pub fn evening(day: Int, take program: Program, receipts: Money) -> Evening {
+  Evening { date: march(day), program, receipts }
+}
+
+// Dawn lasts 30 minutes, Ember 20, and Folk and Gale 10 each.
+pub fn season(take evenings: List<Evening>) -> Run {
+  Run {
+    company: "Harbor Ballet",
+    currency: "USD",
+    permitted_costs: ["sales tax", "card fees"],
+    works: Map.of_pairs([
+      ("Dawn", RunningTime { seconds: 1800 }),
+      ("Ember", RunningTime { seconds: 1200 }),
+      ("Folk", RunningTime { seconds: 600 }),
+      ("Gale", RunningTime { seconds: 600 }),
+    ]),
+    evenings,
+  }
+}
