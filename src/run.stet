@@ -1,7 +1,7 @@
 // What the archive enters for one run of performances.
 import time
 import unicode
-import ./money { Money }
+import ./money { Money, Percent }
 import ./running_time { RunningTime }
 
 pub type Name = Text where not unicode.trim(it).is_empty(), "can't be blank"
@@ -26,3 +26,17 @@ pub data Evening {
 pub type Program = List<Name> where it.size > 0, "needs at least one work"
 
 pub data Cost { kind: Name, amount: Money }
+
+// The terms on which one holder licenses one work.
+pub data Agreement {
+  work: Name,
+  role: Role,
+  percent: Percent = 0,  // Of the work's share of each evening.
+  guarantee: Guarantee? = none,
+}
+
+pub type Role = choreographer | composer | notator
+
+pub type Guarantee =
+  | per_evening(Money)  // The least for each evening on which the work is performed.
+  | per_run(Money)      // The least for the whole run, if the work is performed at all.

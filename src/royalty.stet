@@ -1,0 +1,105 @@
+// Works out what one agreement earns over a run.
+import time
+import ./box_office { Settlement }
+import ./money { Money }
+import ./run { Agreement, Name }
+
+// What an agreement earns on one evening when its work was performed.
+pub data Earning {
+  date: time.Date,
+  label: Name?,
+  share: Money,       // The work's part of the net receipts.
+  percentage: Money,  // The agreement's percent of that.
+  earned: Money,      // The percentage, or the evening's guarantee if that's more.
+}
+
+pub data Royalty {
+  agreement: Agreement,
+  evenings: List<Earning>,
+  percentage: Money,  // The total of the evenings' percentages.
+  earned: Money,      // That total, once it has been raised to meet the guarantee.
+}
+
+fn was_performed(work: Str, settlement: Settlement) -> Bool {
+  settlement.shares.any(share => share.work == work)
+}
+
+pub spec fn is_earning(earning: Earning, agreement: Agreement, settlement: Settlement) -> Bool {
+  share =
+    settlement.shares.sum(each => if each.work == agreement.work { each.amount.units } else { 0 })
+
+  earning.date == settlement.date
+    and earning.label == settlement.label
+    and earning.share.units == share
+    and money.is_nearest(earning.percentage.units, share * agreement.percent.units, 1_000_000)
+    and earning.earned == match agreement.guarantee {
+      some(:per_evening(least)) => max(earning.percentage, least)
+      else => earning.percentage
+    }
+}
+
+pub spec fn is_royalty(royalty: Royalty, agreement: Agreement, settlements: [Settlement]) -> Bool {
+  performed =
+    settlements.filter(settlement => settlement.shares.any(share => share.work == agreement.work))
+  percentage = royalty.evenings.sum(earning => earning.percentage.units)
+
+  royalty.agreement == agreement
+    and royalty.evenings.size == performed.size
+    and every i in 0..performed.size { is_earning(royalty.evenings[i], agreement, performed[i]) }
+    and royalty.percentage.units == percentage
+    and royalty.earned.units == match agreement.guarantee {
+      none => percentage
+      some(:per_evening(_)) => royalty.evenings.sum(earning => earning.earned.units)
+      some(:per_run(least)) => if performed.size == 0 { 0 } else { max(percentage, least.units) }
+    }
+}
+
+pub fn earn(agreement: Agreement, settlements: [Settlement]) -> Royalty {
+  claim if succeeds { is_royalty(result, agreement, settlements) }
+
+  // The company pays nothing for a work that it never danced.
+  spec evenings_danced =
+    settlements.count(settlement => settlement.shares.any(share => share.work == agreement.work))
+  claim if succeeds and evenings_danced == 0 { result.earned == 0 }
+
+  // A holder never gets less than the percentage, or less than was guaranteed.
+  claim if succeeds { result.earned >= result.percentage }
+  claim if succeeds and agreement.guarantee is some(:per_evening(least)) {
+    result.earned.units >= least.units * evenings_danced
+  }
+
+  claim if succeeds and agreement.guarantee is some(:per_run(least)) and evenings_danced > 0 {
+    result.earned >= least
+  }
+
+  performed = settlements.filter(settlement => was_performed(agreement.work, settlement))
+  evenings = performed.map(settlement => earn_on_evening(agreement, settlement))
+  percentage = money.total(evenings.map(earning => earning.percentage))
+  var earned = money.total(evenings.map(earning => earning.earned))
+  if agreement.guarantee is some(:per_run(least)) and not evenings.is_empty() {
+    earned = max(earned, least)
+  }
+
+  spec each_evening = if agreement.guarantee is some(:per_evening(least)) { least.units } else { 0 }
+  proof sum_bounds(evenings, earning => earning.earned.units, each_evening, Int.max_value())
+
+  Royalty { agreement, evenings, percentage, earned }
+}
+
+fn earn_on_evening(agreement: Agreement, settlement: Settlement) -> Earning {
+  claim if succeeds { is_earning(result, agreement, settlement) }
+
+  // A work that's danced twice in an evening has two shares.
+  shares = settlement.shares.filter(share => share.work == agreement.work)
+  share = money.total(shares.map(each => each.amount))
+  percentage = money.percent_of(share, agreement.percent)
+  least: Money = if agreement.guarantee is some(:per_evening(amount)) { amount } else { 0 }
+
+  Earning {
+    date: settlement.date,
+    label: settlement.label,
+    share,
+    percentage,
+    earned: max(percentage, least),
+  }
+}
