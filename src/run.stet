@@ -1,7 +1,7 @@
 // What the archive enters for one run of performances.
 import time
 import unicode
-import ./money { Money, Percent }
+import ./money { Money, Percent, Quantity }
 import ./running_time { RunningTime }
 
 pub type Name = Text where not unicode.trim(it).is_empty(), "can't be blank"
@@ -27,6 +27,14 @@ pub type Program = List<Name> where it.size > 0, "needs at least one work"
 
 pub data Cost { kind: Name, amount: Money }
 
+// Anyone who is paid. The archive is a holder too, if it's owed fees.
+pub data Holder {
+  name: Name,
+  advance: Money = 0,  // All that has been paid ahead against this run's royalties.
+  agreements: List<Agreement> = [],
+  fees: List<Fee> = [],
+}
+
 // The terms on which one holder licenses one work.
 pub data Agreement {
   work: Name,
@@ -40,3 +48,7 @@ pub type Role = choreographer | composer | notator
 pub type Guarantee =
   | per_evening(Money)  // The least for each evening on which the work is performed.
   | per_run(Money)      // The least for the whole run, if the work is performed at all.
+
+pub data Fee { kind: FeeKind, description: Name, rate: Money, quantity: Quantity = 1 }
+
+pub type FeeKind = score_rental | coaching

@@ -1,0 +1,71 @@
+// Works out one holder's share of the invoice: royalties, less the advance, plus fees.
+import ./box_office { Settlement }
+import ./money { Money }
+import ./royalty { Royalty }
+import ./run { Fee, Holder, Name }
+
+pub data Charge { fee: Fee, amount: Money }
+
+pub data Statement {
+  holder: Name,
+  royalties: List<Royalty>,  // One for each agreement.
+  earned: Money,             // The total of those royalties.
+  advance_deducted: Money,
+  advance_left: Money,    // The part of the advance that this run didn't earn back.
+  charges: List<Charge>,  // One for each fee.
+  fees: Money,            // The total of those charges.
+  due: Money,
+}
+
+pub spec fn is_charge(charge: Charge, fee: Fee) -> Bool {
+  charge.fee == fee
+    and money.is_nearest(charge.amount.units, fee.rate.units * fee.quantity.units, 100)
+}
+
+pub spec fn is_statement(statement: Statement, holder: Holder, settlements: [Settlement]) -> Bool {
+  statement.holder == holder.name
+    and statement.royalties.size == holder.agreements.size
+    and every i in 0..holder.agreements.size {
+      royalty.is_royalty(statement.royalties[i], holder.agreements[i], settlements)
+    }
+    and statement.earned.units == statement.royalties.sum(each => each.earned.units)
+    and statement.advance_deducted == min(holder.advance, statement.earned)
+    and statement.advance_left.units == holder.advance.units - statement.advance_deducted.units
+    and statement.charges.size == holder.fees.size
+    and every i in 0..holder.fees.size { is_charge(statement.charges[i], holder.fees[i]) }
+    and statement.fees.units == statement.charges.sum(charge => charge.amount.units)
+    and statement.due.units
+      == statement.earned.units - statement.advance_deducted.units + statement.fees.units
+}
+
+pub fn draw_up(holder: Holder, settlements: [Settlement]) -> Statement {
+  claim if succeeds { is_statement(result, holder, settlements) }
+
+  // Counting the advance, a holder is paid all that's earned. The company pays nothing twice, and
+  // an advance never eats into fees.
+  claim if succeeds {
+    holder.advance.units + result.due.units >= result.earned.units + result.fees.units
+  }
+
+  claim if succeeds and result.due > result.fees {
+    holder.advance.units + result.due.units == result.earned.units + result.fees.units
+  }
+
+  claim if succeeds { result.due >= result.fees }
+
+  royalties = holder.agreements.map(agreement => royalty.earn(agreement, settlements))
+  earned = money.total(royalties.map(each => each.earned))
+  charges = holder.fees.map(fee => Charge { fee, amount: money.times(fee.rate, fee.quantity) })
+  fees = money.total(charges.map(charge => charge.amount))
+
+  Statement {
+    holder: holder.name,
+    royalties,
+    earned,
+    advance_deducted: min(holder.advance, earned),
+    advance_left: money.excess(holder.advance, earned),
+    charges,
+    fees,
+    due: money.add(money.excess(earned, holder.advance), fees),
+  }
+}
