@@ -12,6 +12,7 @@ pub data Run {
   permitted_costs: List<Name> = [],  // The kinds of cost that may come off the receipts.
   works: Map<Name, RunningTime>,     // Every work by its title, whether or not it owes a royalty.
   evenings: List<Evening>,
+  holders: List<Holder>,
 }
 
 pub data Evening {

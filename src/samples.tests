@@ -1,7 +1,7 @@
 // Small runs that the tests build on.
 import time
 import ./money { Money }
-import ./run { Evening, Program, Run }
+import ./run { Evening, Holder, Program, Run }
 import ./running_time { RunningTime }
 
 pub fn march(day: Int) -> time.Date { time.Date.of(2027, 3, day) else panic("not a day in March") }
@@ -11,7 +11,7 @@ pub fn evening(day: Int, take program: Program, receipts: Money) -> Evening {
 }
 
 // Dawn lasts 30 minutes, Ember 20, and Folk and Gale 10 each.
-pub fn season(take evenings: List<Evening>) -> Run {
+pub fn season(take evenings: List<Evening>, take holders: List<Holder> = []) -> Run {
   Run {
     company: "Harbor Ballet",
     currency: "USD",
@@ -23,5 +23,6 @@ pub fn season(take evenings: List<Evening>) -> Run {
       ("Gale", RunningTime { seconds: 600 }),
     ]),
     evenings,
+    holders,
   }
 }
