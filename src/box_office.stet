@@ -71,17 +71,20 @@ pub fn settle(evening: Evening, run: Run) -> Settlement {
     permitted_costs,
     costs_not_permitted: evening.costs.filter(cost => not is_permitted(cost, run.permitted_costs)),
     net,
-    shares: divide(net, evening.program, run),
+    shares: divide(net, evening, run),
   }
 }
 
-fn divide(net: Money, program: [Name], run: Run) -> List<Share> {
-  require program.size > 0
+fn divide(net: Money, evening: Evening, run: Run) -> List<Share> {
   claim if succeeds {
-    follows_program(result, program, run) and is_divided_by_time(net, result)
+    follows_program(result, evening.program, run) and is_divided_by_time(net, result)
   }
 
-  times = program.map(title => run.works.get(title) else fail Problem.unknown_work(title))
+  program = evening.program
+  times = program.map(title => {
+    run.works.get(title) else fail Problem.unknown_work_in_program(evening.date, title)
+  })
+
   amounts = net.split_by_weights(times.map(time => time.seconds))
     else panic("a program has a work, and a work takes time")
 

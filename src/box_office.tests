@@ -1,4 +1,4 @@
-import ./samples { evening, season }
+import ./samples { evening, march, season }
 
 fn amounts(night: Evening) -> List<Money> {
   settle(night, season([])).shares.map(share => share.amount)
@@ -41,5 +41,8 @@ test "the largest receipts are divided exactly" {
 }
 
 test "a title that isn't listed is refused" {
-  expect amounts(evening(1, ["Dawn", "Embers"], 100)) fails Problem.unknown_work("Embers")
+  expect amounts(evening(1, ["Dawn", "Embers"], 100)) fails Problem.unknown_work_in_program(
+    march(1),
+    "Embers",
+  )
 }

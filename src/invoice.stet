@@ -3,6 +3,7 @@ import ./box_office { Settlement }
 import ./money { Money }
 import ./run { Name, Run }
 import ./statement { Statement }
+import ./validation
 
 pub data Invoice {
   company: Name,
@@ -12,7 +13,9 @@ pub data Invoice {
   total: Money,
 }
 
+// Fails with a problem.Problem if the run has a mistake in it, or with money.TooLarge.
 pub fn calculate(run: Run) -> Invoice {
+  claim if succeeds { validation.is_valid(run) }
   claim if succeeds {
     result.evenings.size == run.evenings.size and every i in 0..run.evenings.size {
       box_office.is_settled(result.evenings[i], run.evenings[i], run)
@@ -39,6 +42,7 @@ pub fn calculate(run: Run) -> Invoice {
     }
   }
 
+  validation.validate(run)
   evenings = run.evenings.map(evening => box_office.settle(evening, run))
   holders = run.holders.map(holder => statement.draw_up(holder, evenings))
   total = money.total(holders.map(holder => holder.due))

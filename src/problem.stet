@@ -1,11 +1,28 @@
-// The reasons why a run can't be invoiced.
+// The mistakes for which a run is refused.
+import time
+import ./run { Role }
 
-pub type Problem = | unknown_work(title: Text)
+pub type Problem =
+  | repeated_work(title: Text)
+  | repeated_evening(date: time.Date)
+  | repeated_holder(name: Text)
+  | repeated_agreement(holder: Text, work: Text, role: Role)
+  | unknown_work_in_program(date: time.Date, work: Text)
+  | unknown_work_in_agreement(holder: Text, work: Text)
 
 pub Problem is Shown {
   fn text(self) -> Text {
     match self {
-      :unknown_work(title) => "\"{title}\" isn't listed in works"
+      :repeated_work(title) => "the work \"{title}\" is listed twice"
+      :repeated_evening(date) =>
+        "{date} is entered twice; if it had two performances, give them different labels"
+      :repeated_holder(name) => "the holder \"{name}\" is listed twice"
+      :repeated_agreement(holder, work, role) =>
+        "\"{holder}\" has two agreements as {role.name} of \"{work}\""
+      :unknown_work_in_program(date, work) =>
+        "the program for {date} has \"{work}\", which isn't listed in works"
+      :unknown_work_in_agreement(holder, work) =>
+        "\"{holder}\" has an agreement for \"{work}\", which isn't listed in works"
     }
   }
 }

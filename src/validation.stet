@@ -1,0 +1,72 @@
+// Refuses the mistakes in a run that would otherwise give a plausible but wrong invoice.
+import unicode { name_key }
+import ./problem { Problem }
+import ./run { Holder, Run }
+
+// Whether no two items have the same key.
+pub spec fn are_distinct<T: Exact, K: Exact + Equal>(items: [T], key: fn(T) -> K) -> Bool {
+  every i in 0..items.size {
+    every j in 0..i { key(items[i]) != key(items[j]) }
+  }
+}
+
+pub spec fn has_valid_agreements(holder: Holder, run: Run) -> Bool {
+  are_distinct(holder.agreements, agreement => (agreement.work, agreement.role))
+    and every agreement in holder.agreements { run.works.has(agreement.work) }
+}
+
+pub spec fn is_valid(run: Run) -> Bool {
+  are_distinct(run.works.keys(), title => name_key(title))
+    and are_distinct(run.evenings, evening => (evening.date, name_key(evening.label else "")))
+    and are_distinct(run.holders, holder => name_key(holder.name))
+    and every holder in run.holders { has_valid_agreements(holder, run) }
+}
+
+pub fn validate(run: Run) {
+  claim succeeds == is_valid(run)
+
+  // With both "Dawn" and "dawn" listed, a program could name one and an agreement the other.
+  titles = run.works.keys()
+  if find_repeat(titles.map(title => name_key(title))) is some(at) {
+    fail Problem.repeated_work(titles[at])
+  }
+
+  performances = run.evenings.map(evening => (evening.date, name_key(evening.label else "")))
+  if find_repeat(performances) is some(at) { fail Problem.repeated_evening(run.evenings[at].date) }
+
+  // A holder who's listed twice could have one advance deducted twice.
+  if find_repeat(run.holders.map(holder => name_key(holder.name))) is some(at) {
+    fail Problem.repeated_holder(run.holders[at].name)
+  }
+
+  for holder in run.holders { validate_agreements(holder, run) }
+}
+
+fn validate_agreements(holder: Holder, run: Run) {
+  claim succeeds == has_valid_agreements(holder, run)
+
+  if holder.agreements.first_where(each => not run.works.has(each.work)) is some(agreement) {
+    fail Problem.unknown_work_in_agreement(holder.name, agreement.work)
+  }
+
+  if find_repeat(holder.agreements.map(each => (each.work, each.role))) is some(at) {
+    agreement = holder.agreements[at]
+    fail Problem.repeated_agreement(holder.name, agreement.work, agreement.role)
+  }
+}
+
+// The position of the first key that's the same as an earlier one.
+fn find_repeat<K: Key + Copy>(keys: [K]) -> Int? {
+  claim (result is none) == every i in 0..keys.size {
+    every j in 0..i { keys[i] != keys[j] }
+  }
+
+  claim if result is some(at) { 0 <= at < keys.size }
+
+  var seen = Set<K>()
+  for at, key in keys {
+    if not seen.add(key) { return at }
+  }
+
+  none
+}

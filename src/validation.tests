@@ -1,0 +1,46 @@
+import ./run { Agreement, Evening, Name, Role }
+import ./running_time { RunningTime }
+import ./samples { evening, march, season }
+
+fn labeled(label: Name?) -> Evening { Evening { ..evening(1, ["Dawn"], 100), label } }
+
+fn ines(roles: [(Name, Role)]) -> Holder {
+  Holder { name: "Ines", agreements: roles.map(((work, role)) => Agreement { work, role }) }
+}
+
+test "an evening can't be entered twice, but a date can have two performances" {
+  expect validate(season([
+    labeled(none),
+    evening(2, ["Dawn"], 100),
+    labeled(none),
+  ])) fails Problem.repeated_evening(march(1))
+  expect validate(season([labeled("matinee"), labeled("Matinee ")])) fails Problem.repeated_evening(
+    march(1)
+  )
+  validate(season([labeled("matinee"), labeled(none)]))
+}
+
+test "a holder can't be listed twice, however the name is typed" {
+  holders: List<Holder> = [Holder { name: "In\u{e9}s" }, Holder { name: "INE\u{301}S" }]
+  expect validate(season([], holders)) fails Problem.repeated_holder("INE\u{301}S")
+}
+
+test "a work can't be listed twice" {
+  var run = season([])
+  run.works["dawn"] = RunningTime { seconds: 60 }
+  expect validate(run) fails Problem.repeated_work("dawn")
+}
+
+test "an agreement can't be entered twice, but a holder can have two roles in a work" {
+  expect validate(
+    season([], [ines([("Dawn", :notator), ("Dawn", :notator)])])
+  ) fails Problem.repeated_agreement("Ines", "Dawn", :notator)
+  validate(season([], [ines([("Dawn", :notator), ("Dawn", :composer), ("Folk", :notator)])]))
+}
+
+test "an agreement with a misspelled title is refused, so that it doesn't go unpaid" {
+  expect validate(season([], [ines([("dawn", :notator)])])) fails Problem.unknown_work_in_agreement(
+    "Ines",
+    "dawn",
+  )
+}
