@@ -52,8 +52,13 @@ pub spec fn is_settled(settlement: Settlement, evening: Evening, run: Run) -> Bo
     and is_divided_by_time(settlement.net, settlement.shares)
 }
 
+pub spec fn has_known_works(evening: Evening, run: Run) -> Bool {
+  every title in evening.program { run.works.has(title) }
+}
+
 pub fn settle(evening: Evening, run: Run) -> Settlement {
   claim if succeeds { is_settled(result, evening, run) }
+  claim if has_known_works(evening, run) { succeeds or fails money.TooLarge {} }
 
   // The works never divide more than the box office took.
   claim if succeeds {

@@ -15,7 +15,10 @@ pub data Invoice {
 
 // Fails with a problem.Problem if the run has a mistake in it, or with money.TooLarge.
 pub fn calculate(run: Run) -> Invoice {
-  claim if succeeds { validation.is_valid(run) }
+  spec has_no_mistakes = validation.is_valid(run)
+    and run.evenings.all(evening => box_office.has_known_works(evening, run))
+  claim if has_no_mistakes { succeeds or fails money.TooLarge {} } else { fails }
+
   claim if succeeds {
     result.evenings.size == run.evenings.size and every i in 0..run.evenings.size {
       box_office.is_settled(result.evenings[i], run.evenings[i], run)

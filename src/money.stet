@@ -6,6 +6,9 @@ pub type Money = Amount where it >= 0
 // 2.5 means two and a half percent.
 pub type Percent = Decimal(4) where 0 <= it <= 100
 
+// A Percent's `units` are millionths of the whole.
+pub const units_in_100_percent = 1_000_000
+
 // A number of hours, weeks or copies.
 pub type Quantity = Decimal(2) where it >= 0
 
@@ -42,7 +45,7 @@ pub fn percent_of(amount: Money, percent: Percent) -> Money {
   claim is_nearest(result.units, amount.units * percent.units, 1_000_000)
   claim result <= amount
 
-  amount.mul_div(percent.units, 1_000_000, :half_up) else never
+  amount.mul_div(percent.units, units_in_100_percent, :half_up) else never
 }
 
 pub fn times(rate: Money, quantity: Quantity) -> Money {

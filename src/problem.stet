@@ -9,6 +9,7 @@ pub type Problem =
   | repeated_agreement(holder: Text, work: Text, role: Role)
   | unknown_work_in_program(date: time.Date, work: Text)
   | unknown_work_in_agreement(holder: Text, work: Text)
+  | over_100_percent(work: Text)
 
 pub Problem is Shown {
   fn text(self) -> Text {
@@ -23,6 +24,7 @@ pub Problem is Shown {
         "the program for {date} has \"{work}\", which isn't listed in works"
       :unknown_work_in_agreement(holder, work) =>
         "\"{holder}\" has an agreement for \"{work}\", which isn't listed in works"
+      :over_100_percent(work) => "the agreements for \"{work}\" add up to more than 100 percent"
     }
   }
 }

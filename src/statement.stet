@@ -39,7 +39,7 @@ pub spec fn is_statement(statement: Statement, holder: Holder, settlements: [Set
 }
 
 pub fn draw_up(holder: Holder, settlements: [Settlement]) -> Statement {
-  claim if succeeds { is_statement(result, holder, settlements) }
+  claim if succeeds { is_statement(result, holder, settlements) } else { fails money.TooLarge {} }
 
   // Counting the advance, a holder is paid all that's earned. The company pays nothing twice, and
   // an advance never eats into fees.

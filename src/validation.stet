@@ -1,5 +1,6 @@
 // Refuses the mistakes in a run that would otherwise give a plausible but wrong invoice.
 import unicode { name_key }
+import ./money
 import ./problem { Problem }
 import ./run { Holder, Run }
 
@@ -15,15 +16,37 @@ pub spec fn has_valid_agreements(holder: Holder, run: Run) -> Bool {
     and every agreement in holder.agreements { run.works.has(agreement.work) }
 }
 
-pub spec fn is_valid(run: Run) -> Bool {
+// How much of a work's share its agreements promise between them.
+pub spec fn millionths_promised(work: Text, run: Run) -> Int {
+  run.holders.sum(holder => {
+    holder.agreements.sum(each => if each.work == work { each.percent.units } else { 0 })
+  })
+}
+
+pub spec fn has_no_repeats(run: Run) -> Bool {
   are_distinct(run.works.keys(), title => name_key(title))
     and are_distinct(run.evenings, evening => (evening.date, name_key(evening.label else "")))
     and are_distinct(run.holders, holder => name_key(holder.name))
+}
+
+pub spec fn is_valid(run: Run) -> Bool {
+  has_no_repeats(run)
     and every holder in run.holders { has_valid_agreements(holder, run) }
+    and every title in run.works.keys() { millionths_promised(title, run) <= 1_000_000 }
 }
 
 pub fn validate(run: Run) {
   claim succeeds == is_valid(run)
+
+  refuse_repeats(run)
+  for holder in run.holders { validate_agreements(holder, run) }
+  if run.works.keys().first_where(title => is_overpromised(title, run)) is some(title) {
+    fail Problem.over_100_percent(title)
+  }
+}
+
+fn refuse_repeats(run: Run) {
+  claim succeeds == has_no_repeats(run)
 
   // With both "Dawn" and "dawn" listed, a program could name one and an agreement the other.
   titles = run.works.keys()
@@ -38,8 +61,6 @@ pub fn validate(run: Run) {
   if find_repeat(run.holders.map(holder => name_key(holder.name))) is some(at) {
     fail Problem.repeated_holder(run.holders[at].name)
   }
-
-  for holder in run.holders { validate_agreements(holder, run) }
 }
 
 fn validate_agreements(holder: Holder, run: Run) {
@@ -53,6 +74,16 @@ fn validate_agreements(holder: Holder, run: Run) {
     agreement = holder.agreements[at]
     fail Problem.repeated_agreement(holder.name, agreement.work, agreement.role)
   }
+}
+
+fn is_overpromised(work: Text, run: Run) -> Bool {
+  claim result == (millionths_promised(work, run) > 1_000_000)
+
+  promised = run.holders.sum(holder => {
+    holder.agreements.sum(each => if each.work == work { each.percent.units } else { 0 })
+  })
+
+  promised > money.units_in_100_percent
 }
 
 // The position of the first key that's the same as an earlier one.

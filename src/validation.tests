@@ -44,3 +44,23 @@ test "an agreement with a misspelled title is refused, so that it doesn't go unp
     "dawn",
   )
 }
+
+test "a work's holders can be promised all of its share between them, but no more" {
+  first = Holder {
+    name: "Ines",
+    agreements: [Agreement { work: "Dawn", role: :choreographer, percent: 60 }],
+  }
+
+  var second = Holder {
+    name: "Omar",
+    agreements: [
+      Agreement { work: "Dawn", role: :composer, percent: 40 },
+      Agreement { work: "Folk", role: :composer, percent: 70 },
+    ],
+  }
+
+  validate(season([], [first, second]))
+
+  second.agreements[0].percent = 40.0001
+  expect validate(season([], [first, second])) fails Problem.over_100_percent("Dawn")
+}
