@@ -1,11 +1,12 @@
 // The library's entry point: `calculate` turns a run into an invoice.
+import json { Json }
 import ./box_office { Settlement }
 import ./money { Money }
 import ./run { Name, Run }
 import ./statement { Statement }
 import ./validation
 
-pub data Invoice {
+pub data Invoice is Json {
   company: Name,
   currency: Name,
   evenings: List<Settlement>,  // Evenings and holders are in the order in which they were entered.

@@ -15,6 +15,10 @@ pub type Quantity = Decimal(2) where it >= 0
 // A total was more than a Money can hold, which is about 92 quadrillion.
 pub data TooLarge {}
 
+pub TooLarge is Shown {
+  fn text(self) -> Text { "the amounts are too large to add up" }
+}
+
 // Whether `rounded` is the whole number nearest to a fraction, with a half going up.
 pub spec fn is_nearest(rounded: Int, numerator: Int, denominator: Int) -> Bool {
   -denominator < 2 * (rounded * denominator - numerator) <= denominator

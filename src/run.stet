@@ -1,4 +1,5 @@
 // What the archive enters for one run of performances.
+import json { Json }
 import time
 import unicode
 import ./money { Money, Percent, Quantity }
@@ -6,7 +7,7 @@ import ./running_time { RunningTime }
 
 pub type Name = Text where not unicode.trim(it).is_empty(), "can't be blank"
 
-pub data Run {
+pub data Run is Json {
   company: Name,
   currency: Name,
   permitted_costs: List<Name> = [],  // The kinds of cost that may come off the receipts.

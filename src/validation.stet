@@ -79,9 +79,12 @@ fn validate_agreements(holder: Holder, run: Run) {
 fn is_overpromised(work: Text, run: Run) -> Bool {
   claim result == (millionths_promised(work, run) > 1_000_000)
 
-  promised = run.holders.sum(holder => {
-    holder.agreements.sum(each => if each.work == work { each.percent.units } else { 0 })
-  })
+  var promised: i128 = 0
+  for holder in run.holders {
+    for agreement in holder.agreements {
+      if agreement.work == work { promised += agreement.percent.units }
+    }
+  }
 
   promised > money.units_in_100_percent
 }
