@@ -6,10 +6,14 @@ import io
 import json
 import system
 import ./invoice
+import ./printout
 import ./run { Run }
 
 // Prints the invoice for a run of performances, which it reads as JSON from FILE or standard input.
-data Options { file: cli.FileOrDash? }
+data Options {
+  file: cli.FileOrDash?,
+  json: Bool,  // print the invoice as JSON
+}
 
 Options is cli.Cli { file as "FILE" }
 
@@ -31,7 +35,7 @@ fn main() -> u8 {
   run = json.decode_strict<Run>(input) catch e { return report(run_refused, "{e}") }
   bill = invoice.calculate(run) catch e { return report(run_refused, "{e}") }
 
-  output = json.pretty(json.encode(bill)) + "\n"
+  output = if options.json { json.pretty(json.encode(bill)) + "\n" } else { printout.render(bill) }
   io.with_stdout(add => add(output)) catch e {
     return report(write_failed, "the output is incomplete: {e}")
   }

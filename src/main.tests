@@ -2,6 +2,7 @@
 import server/scenarios { CommandResult, run_command, start_command }
 
 const spring: Str = embed "../examples/spring.json"
+const spring_invoice: Str = embed "../examples/spring.txt"
 
 fn with_tool(scene: fn()) {
   scenarios.run(main, autostart: false, files: [("spring.json", spring)], scene)
@@ -9,13 +10,19 @@ fn with_tool(scene: fn()) {
 
 test "the example's shares are those that were worked out by hand" with scenarios {
   with_tool(() => {
-    outcome = run_command("spring.json")
+    outcome = run_command("--json spring.json")
     expect outcome.exit_code == 0 and outcome.stderr == ""
 
     bill = json.decode_strict<invoice.Invoice>(outcome.stdout)
     expect bill.holders.map(holder => holder.due) == [250.00, 0.00, 1142.50, 400.00]
     expect bill.total == 1792.50
-    expect run_command(each("", "-"), input: spring) == outcome
+    expect run_command(each("--json", "--json -"), input: spring) == outcome
+  })
+}
+
+test "the example is printed for people to read" with scenarios {
+  with_tool(() => {
+    expect run_command("spring.json") == CommandResult { stdout: spring_invoice }
   })
 }
 

@@ -19,7 +19,7 @@ data Night { opener: Work, rest: List<Work>, receipts: Cents, tax: Cents, poster
 data Terms { millionths: Millionths, least: Cents?, is_per_run: Bool }
 data Bill { person: Person, rate: Cents, hundredths: u16 }
 
-data Plan {
+pub data Plan {
   seconds: [Seconds; 3],
   advances: [Cents; 2],
   nights: List<Night>,
@@ -29,7 +29,7 @@ data Plan {
 
 fn Night.program(self) -> List<Work> { [@opener] + @rest }
 
-fn to_run(plan: Plan) -> Run {
+pub fn to_run(plan: Plan) -> Run {
   Run {
     company: "Harbor Ballet",
     currency: "USD",

@@ -13,9 +13,12 @@ expect_exit() {
   fi
 }
 
-cp "$(dirname "$0")/../examples/spring.json" .
+cp "$(dirname "$0")/../examples/spring.json" "$(dirname "$0")/../examples/spring.txt" .
 
 expect_exit 0 "$PROGRAM" spring.json > out
+diff spring.txt out
+
+expect_exit 0 "$PROGRAM" --json < spring.json > out
 grep -qF '"total": 1792.50' out
 
 head -c 500 spring.json > cut.json

@@ -1,0 +1,101 @@
+// Lays out an invoice for people to read. The lines above each "Due" add up to it.
+import time
+import unicode
+import ./box_office { Settlement }
+import ./invoice { Invoice }
+import ./money { Amount, Money }
+import ./royalty { Royalty }
+import ./run { Fee, Name }
+import ./statement { Statement }
+
+type Page { rows: List<List<Text>> = [] }
+
+pub fn render(bill: Invoice) -> Text {
+  var page = Page {}
+  page.add_note("Royalty invoice for {bill.company}")
+  page.add_heading("BOX OFFICE")
+  for settlement in bill.evenings { page.add_evening(settlement) }
+
+  page.add_heading("RIGHTS HOLDERS")
+  for holder in bill.holders { page.add_holder(holder) }
+
+  page.add_note("")
+  page.add_line("TOTAL DUE, {bill.currency}", bill.total)
+
+  // The table also replaces any control characters in names, so all text has to go through it.
+  unicode.format_table(page.rows, [:left, :right])
+}
+
+fn Page.add_evening(edit self, settlement: Settlement) {
+  @add_heading(performance(settlement.date, settlement.label))
+  @add_line("  Receipts", settlement.receipts)
+  if settlement.permitted_costs > 0 { @add_line("  Permitted costs", -settlement.permitted_costs) }
+  for cost in settlement.costs_not_permitted {
+    @add_note("  Not a permitted cost: {cost.kind}, {figure(cost.amount)}")
+  }
+
+  @add_line("  Net to divide", settlement.net)
+  for share in settlement.shares {
+    @add_line("    {share.work} ({share.running_time})", share.amount)
+  }
+}
+
+fn Page.add_holder(edit self, holder: Statement) {
+  @add_heading(holder.holder)
+  for each in holder.royalties { @add_royalty(each) }
+  if holder.advance_deducted > 0 { @add_line("  Advance deducted", -holder.advance_deducted) }
+  if holder.advance_left > 0 {
+    @add_note("  Advance not yet earned: {figure(holder.advance_left)}")
+  }
+
+  for charge in holder.charges { @add_line("  {describe(charge.fee)}", charge.amount) }
+  @add_line("  Due", holder.due)
+}
+
+fn Page.add_royalty(edit self, royalty: Royalty) {
+  agreement = royalty.agreement
+  @add_note("  {agreement.work}, as {agreement.role.name}")
+  if royalty.evenings.is_empty() { @add_note("    Not performed") }
+
+  percent = agreement.percent.text().without_trailing_zeros()
+  for earning in royalty.evenings {
+    when = performance(earning.date, earning.label)
+    @add_line("    {when}: {percent}% of {figure(earning.share)}", earning.percentage)
+    @add_top_up("evening's", earning.percentage, earning.earned)
+  }
+
+  if agreement.guarantee is some(:per_run(_)) {
+    @add_top_up("run's", royalty.percentage, royalty.earned)
+  }
+}
+
+fn Page.add_top_up(edit self, period: Str, percentage: Money, earned: Money) {
+  if earned > percentage {
+    @add_line("    To reach the {period} guarantee of {figure(earned)}", earned - percentage)
+  }
+}
+
+fn Page.add_heading(edit self, text: Str) {
+  @add_note("")
+  @add_note(text)
+}
+
+fn Page.add_note(edit self, text: Str) { @rows.push([text]) }
+
+fn Page.add_line(edit self, text: Str, amount: Amount) { @rows.push([text, figure(amount)]) }
+
+fn describe(fee: Fee) -> Text {
+  kind = match fee.kind {
+    :score_rental => "Score rental"
+    :coaching => "Coaching"
+  }
+
+  if fee.quantity == 1 { return "{kind}: {fee.description}" }
+  "{kind}: {fee.description}, {fee.quantity.text().without_trailing_zeros()} at {figure(fee.rate)}"
+}
+
+fn performance(date: time.Date, label: Name?) -> Text {
+  if label is some(name) { "{date} {name}" } else { "{date}" }
+}
+
+fn figure(amount: Amount) -> Text { amount.text().with_commas() }
