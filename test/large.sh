@@ -1,0 +1,36 @@
+#!/bin/sh
+# Invoices a run that's far longer than any real one, and the largest amount that there is.
+set -eu
+
+# There are 10,000 evenings of three works each, from 300 works with a holder apiece. Each work's
+# share is 1,000.00, and its 3% is raised to 50.00. That's 1,500,000.00, less 300 advances of 100.00.
+awk 'BEGIN {
+  printf "{\"company\": \"Long Run\", \"currency\": \"USD\", \"works\": {"
+  for (w = 0; w < 300; w++) printf "%s\"w%d\": \"20:00\"", (w ? "," : ""), w
+  printf "}, \"evenings\": ["
+  for (e = 0; e < 10000; e++) {
+    w = e * 3 % 300
+    printf "%s{\"date\": \"2027-03-01\", \"label\": \"show %d\", \"receipts\": 3000,", (e ? "," : ""), e
+    printf "\"program\": [\"w%d\", \"w%d\", \"w%d\"]}", w, w + 1, w + 2
+  }
+  printf "], \"holders\": ["
+  for (w = 0; w < 300; w++) {
+    printf "%s{\"name\": \"h%d\", \"advance\": 100, \"agreements\": [{\"work\": \"w%d\",", (w ? "," : ""), w, w
+    printf "\"role\": \"notator\", \"percent\": 3, \"guarantee\": {\"per_evening\": 50}}]}"
+  }
+  print "]}"
+}' > long.json
+
+"$PROGRAM" long.json > out
+grep -q '^TOTAL DUE, USD  *1,470,000\.00$' out
+"$PROGRAM" --json long.json > out
+grep -qF '"total": 1470000.00' out
+
+"$PROGRAM" > out <<'END'
+{
+  "company": "Full House", "currency": "USD", "works": { "w": "20:00" },
+  "evenings": [{ "date": "2027-03-01", "program": ["w"], "receipts": 92233720368547758.07 }],
+  "holders": [{ "name": "h", "agreements": [{ "work": "w", "role": "composer", "percent": 100 }] }]
+}
+END
+grep -q '^TOTAL DUE, USD  *92,233,720,368,547,758\.07$' out
