@@ -27,3 +27,21 @@ SPEC.md leaves these open. Each has the answer that the program gives today.
    advance, plus fees.
 6. Nobody is billed twice for an evening or an agreement, and nobody goes unpaid over a misspelled
    title.
+
+## Other rules
+- When an evening doesn't divide evenly, the odd cents go to the works that lost most by rounding
+  down, and in a tie to the earlier one on the program.
+- A percentage is rounded to the cent on each evening, and a fee on each line. Half a cent goes up.
+  So a work's holders can together get a cent or so more than their percents come to.
+- A percent is from 0 to 100, with up to four decimal places. An amount or a quantity has up to two,
+  and can't be negative. Nothing is rounded on the way in.
+- An amount or a total above 92,233,720,368,547,758.07 is refused.
+- A cost whose kind isn't permitted isn't deducted, and is shown on the invoice as such.
+- Kinds of cost are matched, and repeated titles, holders and labels are found, without regard to
+  case or to spaces at either end. A program or an agreement has to spell a title exactly.
+- Two performances on one date need different labels. Each counts as an evening.
+- A program has at least one work, so a canceled evening is left out of the run. A work's running
+  time is more than zero, and the same on every evening, so an excerpt is listed as a work of its own.
+- A work that's on a program twice takes two shares, and earns that evening's guarantee once.
+- A holder can have one agreement for each role in a work. Two fees that are alike are both charged.
+- The invoice keeps evenings and holders in the order in which they were entered.
