@@ -47,10 +47,44 @@ table Mistake      | right: Str                         | wrong: Str          | 
   too_large        | "85.00"                            | "90000000000000000" | "the amounts are too large to add up"
 }
 
+fn expect_refused(input: Str, message: Str) {
+  with_tool(() => {
+    expect run_command(each("", "--json"), input: input)
+      == CommandResult { exit_code: 1, stderr: "royalties: {message}\n" }
+  })
+}
+
 test "a run with a mistake prints why, prints no invoice and exits with 1" with scenarios {
   mistake = each(Mistake.all)
-  with_tool(() => {
-    expect run_command("", input: spring.replace(mistake.right, mistake.wrong))
-      == CommandResult { exit_code: 1, stderr: "royalties: {mistake.message}\n" }
-  })
+  expect_refused(spring.replace(mistake.right, mistake.wrong), mistake.message)
+}
+
+// Each row adds a second value after one in the example. Taking either of the two would give a
+// plausible invoice, and the library can't catch that, since a Run has room for only one.
+table Conflict     | first: Str              | second: Str            | message: Str {
+  title            | `"Ember": "22:30"`      | `"Ember": "2:30"`      | `"works.*, line 5": appears twice`
+  escaped_title    | `"Ember": "22:30"`      | `"\u0045mber": "2:30"` | `"works.*, line 5": appears twice`
+  in_run           | `"currency": "USD"`     | `"currency": "EUR"`    | `"currency": appears twice`
+  list_in_run      | `"currency": "USD"`     | `"holders": []`        | `"holders": appears twice`
+  in_evening       | `"receipts": 2500.01`   | `"receipts": 900`      | `"evenings[1].receipts": appears twice`
+  in_cost          | `"amount": 780.00`      | `"amount": 78`         | `"evenings[0].costs[0].amount": appears twice`
+  in_holder        | `"advance": 200.00`     | `"advance": 0`         | `"holders[0].advance": appears twice`
+  in_agreement     | `"percent": 5`          | `"percent": 6`         | `"holders[0].agreements[0].percent": appears twice`
+  in_fee           | `"quantity": 12.5`      | `"quantity": 2`        | `"holders[2].fees[0].quantity": appears twice`
+  in_guarantee     | `"per_run": 250.00`     | `"per_run": 900`       | `"holders[1].agreements[0].guarantee.per_run": isn't valid`
+  evening_then_run | `"per_evening": 150.00` | `"per_run": 900`       | `"holders[0].agreements[0].guarantee.per_evening": isn't valid`
+  run_then_evening | `"per_run": 250.00`     | `"per_evening": 900`   | `"holders[1].agreements[0].guarantee.per_run": isn't valid`
+}
+
+test "a title, a field or a guarantee that's given twice is refused" with scenarios {
+  conflict = each(Conflict.all)
+  input = spring.replace(conflict.first, "{conflict.first}, {conflict.second}")
+  expect_refused(input, conflict.message)
+}
+
+test "a guarantee has to say whether it's for each evening or for the run" with scenarios {
+  expect_refused(
+    spring.replace(`{ "per_evening": 150.00 }`, each("150.00", `{}`)),
+    `"holders[0].agreements[0].guarantee": must be per_evening or per_run`,
+  )
 }
