@@ -19,8 +19,14 @@ pub data Settlement {
   shares: List<Share>,  // In the order of the program.
 }
 
-pub fn is_permitted(cost: Cost, kinds: [Name]) -> Bool {
-  kinds.any(kind => unicode.name_key(kind) == unicode.name_key(cost.kind))
+// Whether the run lets this cost come off the receipts. The code has its own test, `is_permitted`.
+// Keep the two apart, or one slip would change both.
+pub spec fn may_deduct(cost: Cost, run: Run) -> Bool {
+  any kind in run.permitted_costs { unicode.name_key(kind) == unicode.name_key(cost.kind) }
+}
+
+pub spec fn permitted_cents(evening: Evening, run: Run) -> Int {
+  evening.costs.sum(cost => if may_deduct(cost, run) { cost.amount.units } else { 0 })
 }
 
 // Whether the shares add up to `net`, and each is less than a cent from its exact proportion.
@@ -39,14 +45,13 @@ pub spec fn follows_program(shares: [Share], program: [Name], run: Run) -> Bool 
 }
 
 pub spec fn is_settled(settlement: Settlement, evening: Evening, run: Run) -> Bool {
-  permitted = evening.costs.sum(cost => {
-    if is_permitted(cost, run.permitted_costs) { cost.amount.units } else { 0 }
-  })
+  permitted = permitted_cents(evening, run)
 
   settlement.date == evening.date
     and settlement.label == evening.label
     and settlement.receipts == evening.receipts
     and settlement.permitted_costs.units == permitted
+    and settlement.costs_not_permitted == evening.costs.filter(cost => not may_deduct(cost, run))
     and settlement.net.units == max(evening.receipts.units - permitted, 0)
     and follows_program(settlement.shares, evening.program, run)
     and is_divided_by_time(settlement.net, settlement.shares)
@@ -65,7 +70,28 @@ pub fn settle(evening: Evening, run: Run) -> Settlement {
     result.shares.sum(share => share.amount.units) <= evening.receipts.units
   }
 
-  permitted = evening.costs.filter(cost => is_permitted(cost, run.permitted_costs))
+  // No cost is dropped or counted twice: each is either deducted or shown as not permitted.
+  claim if succeeds {
+    result.permitted_costs.units + result.costs_not_permitted.sum(cost => cost.amount.units)
+      == evening.costs.sum(cost => cost.amount.units)
+  }
+
+  // However kinds are matched, a company with no permitted costs deducts nothing, and a cost that's
+  // spelled just as it's listed is never turned down.
+  claim if succeeds and run.permitted_costs.is_empty() { result.net == evening.receipts }
+  claim if succeeds {
+    every cost in result.costs_not_permitted { not run.permitted_costs.has(cost.kind) }
+  }
+
+  permitted = evening.costs.filter(cost => is_permitted(cost, run))
+  prove every cost in evening.costs { is_permitted(cost, run) == may_deduct(cost, run) }
+  proof filter_same(evening.costs, cost => is_permitted(cost, run), cost => may_deduct(cost, run))
+  proof filter_same(
+    evening.costs,
+    cost => not is_permitted(cost, run),
+    cost => not may_deduct(cost, run),
+  )
+  proof filter_sum(evening.costs, cost => may_deduct(cost, run), cost => cost.amount.units)
   permitted_costs = money.total(permitted.map(cost => cost.amount))
   net = money.excess(evening.receipts, permitted_costs)
 
@@ -74,10 +100,16 @@ pub fn settle(evening: Evening, run: Run) -> Settlement {
     label: evening.label,
     receipts: evening.receipts,
     permitted_costs,
-    costs_not_permitted: evening.costs.filter(cost => not is_permitted(cost, run.permitted_costs)),
+    costs_not_permitted: evening.costs.filter(cost => not is_permitted(cost, run)),
     net,
     shares: divide(net, evening, run),
   }
+}
+
+fn is_permitted(cost: Cost, run: Run) -> Bool {
+  claim result == may_deduct(cost, run)
+
+  run.permitted_costs.any(kind => unicode.name_key(kind) == unicode.name_key(cost.kind))
 }
 
 fn divide(net: Money, evening: Evening, run: Run) -> List<Share> {

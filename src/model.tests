@@ -15,13 +15,31 @@ type Seconds = Int where 1 <= it <= 7200
 // Six agreements can cover one work, and together they have to stay within 100 percent.
 type Millionths = Int where 0 <= it <= 166_666
 
-data Night { opener: Work, rest: List<Work>, receipts: Cents, tax: Cents, posters: Cents }
+// Receipts can be more than several costs together, so that there's often something to divide.
+type Receipts = Int where 0 <= it <= 10_000_000
+
+// Kinds of cost that are nearly alike, each with the ways in which it may be typed. The model
+// compares the cases, and never the text.
+table Kind      | spellings: [Str; 3] {
+  tax           | ["tax", "TAX", " Tax\t"]
+  sales_tax     | ["sales tax", "Sales Tax", "sales tax\u{a0}"]
+  taxi          | ["taxi", "TAXI", "  taxi"]
+  cafe          | ["cafe", "CAFE", "Cafe "]
+  accented_cafe | ["caf\u{e9}", "CAF\u{c9}", "cafe\u{301}"]
+}
+
+type Spelling = Int where 0 <= it <= 2
+
+data TypedKind { kind: Kind, spelling: Spelling }
+data Expense { typed: TypedKind, cents: Cents }
+data Night { opener: Work, rest: List<Work>, receipts: Receipts, expenses: List<Expense> }
 data Terms { millionths: Millionths, least: Cents?, is_per_run: Bool }
 data Bill { person: Person, rate: Cents, hundredths: u16 }
 
 pub data Plan {
   seconds: [Seconds; 3],
   advances: [Cents; 2],
+  permitted: List<TypedKind>,
   nights: List<Night>,
   terms: Map<(Person, Work, Role), Terms>,
   bills: List<Bill>,
@@ -29,11 +47,17 @@ pub data Plan {
 
 fn Night.program(self) -> List<Work> { [@opener] + @rest }
 
+fn TypedKind.name(self) -> Text { @kind.spellings[@spelling] }
+
+fn Plan.permits(self, expense: Expense) -> Bool {
+  @permitted.any(typed => typed.kind == expense.typed.kind)
+}
+
 pub fn to_run(plan: Plan) -> Run {
   Run {
     company: "Harbor Ballet",
     currency: "USD",
-    permitted_costs: ["tax"],
+    permitted_costs: plan.permitted.map(typed => typed.name()),
     works: Map.of(
       Work.all,
       work => (Text(work.name), RunningTime { seconds: plan.seconds[Int(work)] }),
@@ -49,11 +73,12 @@ fn to_evening(night: Night, number: Int) -> Evening {
     label: "show {number}",
     program: night.program().map(work => Text(work.name)),
     receipts: Amount.units(night.receipts),
-    costs: [
-      Cost { kind: "tax", amount: Amount.units(night.tax) },
-      Cost { kind: "posters", amount: Amount.units(night.posters) },
-    ],
+    costs: night.expenses.map(expense => to_cost(expense)),
   }
+}
+
+fn to_cost(expense: Expense) -> Cost {
+  Cost { kind: expense.typed.name(), amount: Amount.units(expense.cents) }
 }
 
 fn to_holder(plan: Plan, person: Person) -> Holder {
@@ -88,9 +113,13 @@ fn to_holder(plan: Plan, person: Person) -> Holder {
   holder
 }
 
+fn model_deducted(plan: Plan, night: Night) -> Int {
+  night.expenses.filter(expense => plan.permits(expense)).sum(expense => expense.cents)
+}
+
 // Rounds each share down, and then hands each spare cent to the work that's furthest behind.
 fn model_shares(plan: Plan, night: Night) -> List<Int> {
-  net = max(night.receipts - night.tax, 0)
+  net = max(night.receipts - model_deducted(plan, night), 0)
   times: List<Int> = night.program().map(work => plan.seconds[Int(work)])
   whole = times.sum()
   var shares = times.map(time => net * time / whole)
@@ -139,6 +168,15 @@ test "an invoice matches the model" (plan: Plan) {
   due = Person.all.map(person => model_due(plan, person))
   expect actual.holders.map(holder => holder.due.units) == due
   expect actual.total.units == due.sum()
+}
+
+test "each cost is deducted or shown as not permitted, as in the model" (plan: Plan) {
+  actual = invoice.calculate(to_run(plan))
+  for i, night in plan.nights {
+    turned_down = night.expenses.filter(expense => not plan.permits(expense))
+    expect actual.evenings[i].permitted_costs.units == model_deducted(plan, night)
+    expect actual.evenings[i].costs_not_permitted == turned_down.map(expense => to_cost(expense))
+  }
 }
 
 test "the order in which evenings, holders and agreements are entered changes nobody's share" (
