@@ -1,6 +1,7 @@
 // Takes the permitted costs off an evening's receipts, and divides the rest among its works.
 import time
 import unicode
+import ./apportion
 import ./money { Money }
 import ./problem { Problem }
 import ./run { Cost, Evening, Name, Run }
@@ -29,12 +30,11 @@ pub spec fn permitted_cents(evening: Evening, run: Run) -> Int {
   evening.costs.sum(cost => if may_deduct(cost, run) { cost.amount.units } else { 0 })
 }
 
-// Whether the shares add up to `net`, and each is less than a cent from its exact proportion.
 pub spec fn is_divided_by_time(net: Money, shares: [Share]) -> Bool {
-  whole = shares.sum(share => share.running_time.seconds)
-  shares.sum(share => share.amount.units) == net.units and every share in shares {
-    -whole < share.amount.units * whole - net.units * share.running_time.seconds < whole
-  }
+  amounts = shares.map(share => share.amount)
+  times = shares.map(share => share.running_time.seconds)
+  apportion.is_proportional(amounts, net, times)
+    and apportion.has_fair_odd_cents(amounts, net, times)
 }
 
 // Whether the shares are those of the program's works, with the running times that were entered.
@@ -122,9 +122,7 @@ fn divide(net: Money, evening: Evening, run: Run) -> List<Share> {
     run.works.get(title) else fail Problem.unknown_work_in_program(evening.date, title)
   })
 
-  amounts = net.split_by_weights(times.map(time => time.seconds))
-    else panic("a program has a work, and a work takes time")
-
+  amounts = apportion.by_time(net, times.map(time => time.seconds))
   List.filled_by(program.size, i => Share {
     work: program[i],
     running_time: times[i],
