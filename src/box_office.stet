@@ -61,9 +61,16 @@ pub spec fn has_known_works(evening: Evening, run: Run) -> Bool {
   every title in evening.program { run.works.has(title) }
 }
 
+// This holds of whatever `settle` returns, since its shares add up to the net receipts.
+pub spec fn shares_fit(settlement: Settlement) -> Bool {
+  money.fits(settlement.shares.sum(share => share.amount.units))
+}
+
 pub fn settle(evening: Evening, run: Run) -> Settlement {
   claim if succeeds { is_settled(result, evening, run) }
   claim if has_known_works(evening, run) { succeeds or fails money.TooLarge {} }
+  claim succeeds == (has_known_works(evening, run) and money.fits(permitted_cents(evening, run)))
+  claim (fails money.TooLarge {}) == not money.fits(permitted_cents(evening, run))
 
   // The works never divide more than the box office took.
   claim if succeeds {

@@ -14,11 +14,28 @@ pub data Invoice is Json {
   total: Money,
 }
 
+pub spec fn costs_fit(run: Run) -> Bool {
+  every evening in run.evenings { money.fits(box_office.permitted_cents(evening, run)) }
+}
+
+// Whether each holder's royalties fit, and the invoice's total does too.
+pub spec fn payments_fit(run: Run, evenings: [Settlement]) -> Bool {
+  every holder in run.holders { money.fits(statement.cents_earned(holder, evenings)) }
+    and money.fits(run.holders.sum(holder => statement.cents_due(holder, evenings)))
+}
+
 // Fails with a problem.Problem if the run has a mistake in it, or with money.TooLarge.
 pub fn calculate(run: Run) -> Invoice {
   spec has_no_mistakes = validation.is_valid(run)
     and run.evenings.all(evening => box_office.has_known_works(evening, run))
   claim if has_no_mistakes { succeeds or fails money.TooLarge {} } else { fails }
+
+  // "Too large" is kept for amounts that really don't fit.
+  claim if has_no_mistakes {
+    succeeds == (costs_fit(run) and payments_fit(run, settle_evenings(run)))
+  }
+
+  claim if fails money.TooLarge {} { has_no_mistakes or not costs_fit(run) }
 
   claim if succeeds {
     result.evenings.size == run.evenings.size and every i in 0..run.evenings.size {
@@ -47,8 +64,43 @@ pub fn calculate(run: Run) -> Invoice {
   }
 
   validation.validate(run)
-  evenings = run.evenings.map(evening => box_office.settle(evening, run))
+  evenings = settle_evenings(run)
+  prove evenings.all(settlement => box_office.shares_fit(settlement))
+  prove every holder in run.holders {
+    0
+      <= statement.cents_due(holder, evenings)
+      <= run.holders.sum(each => statement.cents_due(each, evenings))
+  }
+
+  prove if payments_fit(run, evenings) {
+    every holder in run.holders {
+      money.fits(statement.cents_earned(holder, evenings))
+        and money.fits(statement.cents_due(holder, evenings))
+    }
+  }
+
+  prove every settlement in evenings {
+    every share in settlement.shares {
+      run.evenings.any(evening => evening.program.has(share.work))
+    }
+  }
+
   holders = run.holders.map(holder => statement.draw_up(holder, evenings))
+  prove holders.sum(holder => holder.due.units)
+    == run.holders.sum(holder => statement.cents_due(holder, evenings))
   total = money.total(holders.map(holder => holder.due))
   Invoice { company: run.company, currency: run.currency, evenings, holders, total }
+}
+
+fn settle_evenings(run: Run) -> List<Settlement> {
+  spec has_known_works = run.evenings.all(evening => box_office.has_known_works(evening, run))
+  claim succeeds == (has_known_works and costs_fit(run))
+  claim if has_known_works { succeeds or fails money.TooLarge {} }
+  claim if fails money.TooLarge {} { not costs_fit(run) }
+  claim if succeeds {
+    result.size == run.evenings.size
+      and every i in 0..run.evenings.size { box_office.is_settled(result[i], run.evenings[i], run) }
+  }
+
+  run.evenings.map(evening => box_office.settle(evening, run))
 }

@@ -1,4 +1,4 @@
-import ./run { Agreement, Fee, Holder }
+import ./run { Agreement, Cost, Evening, Fee, Holder }
 import ./samples { evening, season }
 
 fn holder(name: Name, agreement: Agreement, advance: Money = 0) -> Holder {
@@ -33,4 +33,60 @@ test "an invoice whose total doesn't fit is refused" {
   terms = Agreement { work: "Dawn", role: :notator, guarantee: :per_run(90_000_000_000_000_000) }
   run = season([evening(1, ["Dawn"], 0)], [holder("Ines", terms), holder("Omar", terms)])
   expect calculate(run) fails money.TooLarge {}
+}
+
+const largest: Money = 92233720368547758.07
+
+// The totals that can be too large.
+type Total = permitted_costs | percentages | guarantees | royalties | fees | due | whole_invoice
+
+// A run in which that total is the largest amount plus `extra`.
+fn run_at_limit(total: Total, extra: Money) -> Run {
+  first: Money = largest - 1
+  second: Money = extra + 1
+  dawn = Agreement { work: "Dawn", role: :notator, percent: 100 }
+  folk = Agreement { ..dawn, work: "Folk" }
+  two_works: List<Evening> = [evening(1, ["Dawn"], first), evening(2, ["Folk"], second)]
+  fee = Fee { kind: :coaching, description: "hours", rate: second }
+
+  match total {
+    :permitted_costs => {
+      costs: List<Cost> = [
+        Cost { kind: "sales tax", amount: first },
+        Cost { kind: "card fees", amount: second },
+      ]
+      season([Evening { ..evening(1, ["Dawn"], 0), costs }])
+    }
+    :percentages =>
+      season([evening(1, ["Dawn"], first), evening(2, ["Dawn"], second)], [holder("Ines", dawn)])
+    :guarantees => season(
+      [evening(1, ["Dawn"], first), evening(2, ["Dawn"], 0)],
+      [holder("Ines", Agreement { ..dawn, guarantee: :per_evening(second) })],
+    )
+    :royalties =>
+      season(two_works, [Holder { name: "Ines", advance: largest, agreements: [dawn, folk] }])
+    :fees => season([], [Holder { name: "Ines", fees: [Fee { ..fee, rate: first }, fee] }])
+    :due => season(two_works, [Holder { name: "Ines", agreements: [dawn], fees: [fee] }])
+    :whole_invoice => season(two_works, [holder("Ines", dawn), holder("Omar", folk)])
+  }
+}
+
+test "each total can reach the largest amount, but not a cent more" {
+  total = each(Total.all)
+  expect calculate(run_at_limit(total, 0)).total
+    == if total is :permitted_costs | :royalties { 0 } else { largest }
+  expect calculate(run_at_limit(total, 0.01)) fails money.TooLarge {}
+}
+
+test "amounts that the invoice never adds together may each be the largest" {
+  costs = List.filled(2, Cost { kind: "posters", amount: largest })
+  evenings = [1, 2].map(day => Evening { ..evening(day, ["Dawn"], largest), costs })
+  ines = Holder {
+    name: "Ines",
+    advance: largest,
+    agreements: [Agreement { work: "Dawn", role: :notator, guarantee: :per_run(largest) }],
+    fees: [Fee { kind: :coaching, description: "hours", rate: largest }],
+  }
+
+  expect calculate(season(evenings, [ines])).total == largest
 }

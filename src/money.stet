@@ -24,15 +24,25 @@ pub spec fn is_nearest(rounded: Int, numerator: Int, denominator: Int) -> Bool {
   -denominator < 2 * (rounded * denominator - numerator) <= denominator
 }
 
+// That whole number, for a fraction that isn't negative.
+pub spec fn nearest(numerator: Int, denominator: Int) -> Int {
+  require denominator > 0
+
+  (2 * numerator + denominator) / (2 * denominator)
+}
+
+// Whether a Money can hold this many cents. The limit is the one in NOTES.md.
+pub spec fn fits(cents: Int) -> Bool { cents <= 92_233_720_368_547_758_07 }
+
 pub fn add(a: Money, b: Money) -> Money {
-  claim fails == (a.units + b.units > Int.max_value())
+  claim succeeds == fits(a.units + b.units)
   claim if succeeds { result.units == a.units + b.units }
 
   a.checked_add(b) else fail TooLarge {}
 }
 
 pub fn total(amounts: [Money]) -> Money {
-  claim fails == (amounts.sum(amount => amount.units) > Int.max_value())
+  claim succeeds == fits(amounts.sum(amount => amount.units))
   claim if succeeds { result.units == amounts.sum(amount => amount.units) }
 
   var sum: Money = 0
@@ -53,6 +63,7 @@ pub fn percent_of(amount: Money, percent: Percent) -> Money {
 }
 
 pub fn times(rate: Money, quantity: Quantity) -> Money {
+  claim succeeds == fits(nearest(rate.units * quantity.units, 100))
   claim if succeeds { is_nearest(result.units, rate.units * quantity.units, 100) }
 
   rate.mul(quantity, :half_up) else fail TooLarge {}

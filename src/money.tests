@@ -18,5 +18,11 @@ test "a total that doesn't fit is refused" {
   expect total([]) == 0
   expect total([largest, 0]) == largest
   expect total([largest, 0.01]) fails TooLarge {}
+  expect times(largest, 1) == largest
   expect times(largest, 1.01) fails TooLarge {}
+}
+
+test "a product is refused if it's only the rounding that takes it over the limit" {
+  expect times(61489146912365172.04, 1.5) == largest - 0.01
+  expect times(61489146912365172.05, 1.5) fails TooLarge {}  // That's half a cent over.
 }

@@ -54,8 +54,36 @@ pub spec fn is_royalty(royalty: Royalty, agreement: Agreement, settlements: [Set
     }
 }
 
+spec fn percentage_cents(agreement: Agreement, settlement: Settlement) -> Int {
+  claim result >= 0
+
+  share =
+    settlement.shares.sum(each => if each.work == agreement.work { each.amount.units } else { 0 })
+  money.nearest(share * agreement.percent.units, 1_000_000)
+}
+
+// What an agreement earns, with no limit on its size.
+pub spec fn cents_earned(agreement: Agreement, settlements: [Settlement]) -> Int {
+  claim result >= 0
+
+  performed =
+    settlements.filter(settlement => settlement.shares.any(share => share.work == agreement.work))
+  percentage = performed.sum(settlement => percentage_cents(agreement, settlement))
+
+  match agreement.guarantee {
+    none => percentage
+    some(:per_evening(least)) =>
+      performed.sum(settlement => max(percentage_cents(agreement, settlement), least.units))
+    some(:per_run(least)) => if performed.size == 0 { 0 } else { max(percentage, least.units) }
+  }
+}
+
 pub fn earn(agreement: Agreement, settlements: [Settlement]) -> Royalty {
   claim if succeeds { is_royalty(result, agreement, settlements) }
+  claim if succeeds { result.earned.units == cents_earned(agreement, settlements) }
+  claim if settlements.all(settlement => box_office.shares_fit(settlement)) {
+    succeeds == money.fits(cents_earned(agreement, settlements))
+  }
 
   // The company pays nothing for a work that it never danced.
   spec evenings_danced =
@@ -74,13 +102,30 @@ pub fn earn(agreement: Agreement, settlements: [Settlement]) -> Royalty {
 
   performed = settlements.filter(settlement => was_performed(agreement.work, settlement))
   evenings = performed.map(settlement => earn_on_evening(agreement, settlement))
+  spec each_evening = if agreement.guarantee is some(:per_evening(least)) { least.units } else { 0 }
+  prove every i in 0..performed.size {
+    evenings[i].percentage.units == percentage_cents(agreement, performed[i])
+      and evenings[i].earned.units == max(percentage_cents(agreement, performed[i]), each_evening)
+  }
+
+  prove evenings.sum(earning => earning.percentage.units)
+    == performed.sum(settlement => percentage_cents(agreement, settlement))
+  prove evenings.sum(earning => earning.earned.units)
+    == performed.sum(settlement => max(percentage_cents(agreement, settlement), each_evening))
+  proof sum_le(evenings, earning => earning.percentage.units, earning => earning.earned.units)
+  prove if agreement.guarantee is not some(:per_evening(_)) {
+    evenings.sum(earning => earning.earned.units)
+      == evenings.sum(earning => earning.percentage.units)
+  }
+
+  prove evenings.sum(earning => earning.earned.units) <= cents_earned(agreement, settlements)
+
   percentage = money.total(evenings.map(earning => earning.percentage))
   var earned = money.total(evenings.map(earning => earning.earned))
   if agreement.guarantee is some(:per_run(least)) and not evenings.is_empty() {
     earned = max(earned, least)
   }
 
-  spec each_evening = if agreement.guarantee is some(:per_evening(least)) { least.units } else { 0 }
   proof sum_bounds(evenings, earning => earning.earned.units, each_evening, Int.max_value())
 
   Royalty { agreement, evenings, percentage, earned }
@@ -88,6 +133,11 @@ pub fn earn(agreement: Agreement, settlements: [Settlement]) -> Royalty {
 
 fn earn_on_evening(agreement: Agreement, settlement: Settlement) -> Earning {
   claim if succeeds { is_earning(result, agreement, settlement) }
+  claim if succeeds {
+    result.percentage.units == percentage_cents(agreement, settlement)
+  }
+
+  claim if box_office.shares_fit(settlement) { succeeds }
 
   // A work that's danced twice in an evening has two shares.
   shares = settlement.shares.filter(share => share.work == agreement.work)

@@ -38,8 +38,27 @@ pub spec fn is_statement(statement: Statement, holder: Holder, settlements: [Set
       == statement.earned.units - statement.advance_deducted.units + statement.fees.units
 }
 
+// The next three are a holder's totals, with no limit on their size.
+pub spec fn cents_earned(holder: Holder, settlements: [Settlement]) -> Int {
+  holder.agreements.sum(agreement => royalty.cents_earned(agreement, settlements))
+}
+
+spec fn cents_in_fees(holder: Holder) -> Int {
+  holder.fees.sum(fee => money.nearest(fee.rate.units * fee.quantity.units, 100))
+}
+
+pub spec fn cents_due(holder: Holder, settlements: [Settlement]) -> Int {
+  max(cents_earned(holder, settlements) - holder.advance.units, 0) + cents_in_fees(holder)
+}
+
 pub fn draw_up(holder: Holder, settlements: [Settlement]) -> Statement {
   claim if succeeds { is_statement(result, holder, settlements) } else { fails money.TooLarge {} }
+  claim if succeeds { result.due.units == cents_due(holder, settlements) }
+  claim if settlements.all(settlement => box_office.shares_fit(settlement)) {
+    succeeds
+      == (money.fits(cents_earned(holder, settlements))
+        and money.fits(cents_due(holder, settlements)))
+  }
 
   // Counting the advance, a holder is paid all that's earned. The company pays nothing twice, and
   // an advance never eats into fees.
@@ -53,9 +72,25 @@ pub fn draw_up(holder: Holder, settlements: [Settlement]) -> Statement {
 
   claim if succeeds { result.due >= result.fees }
 
+  prove every agreement in holder.agreements {
+    0 <= royalty.cents_earned(agreement, settlements) <= cents_earned(holder, settlements)
+  }
+
+  prove every fee in holder.fees {
+    0 <= money.nearest(fee.rate.units * fee.quantity.units, 100) <= cents_in_fees(holder)
+  }
+
+  prove cents_in_fees(holder) >= 0
   royalties = holder.agreements.map(agreement => royalty.earn(agreement, settlements))
+  prove royalties.sum(each => each.earned.units) == cents_earned(holder, settlements)
   earned = money.total(royalties.map(each => each.earned))
   charges = holder.fees.map(fee => Charge { fee, amount: money.times(fee.rate, fee.quantity) })
+  prove every i in 0..charges.size {
+    charges[i].amount.units
+      == money.nearest(holder.fees[i].rate.units * holder.fees[i].quantity.units, 100)
+  }
+
+  prove charges.sum(charge => charge.amount.units) == cents_in_fees(holder)
   fees = money.total(charges.map(charge => charge.amount))
 
   Statement {
