@@ -47,3 +47,88 @@ test "a name can't forge a line or control the terminal" {
   expect text.lines().count(line => line.starts_with("TOTAL DUE")) == 1
   expect not text.contains("\u{1b}")
 }
+
+// Writes cents as 1,234.50, without the help of the code that prints invoices.
+fn in_figures(cents: Int) -> Text { "{(cents / 100).with_commas()}.{(cents % 100).zero_pad(2)}" }
+
+fn unpadded(line: Str) -> Text { line.words().list().join(" ") }
+
+// The lines from one heading to the next, without blank ones or padding.
+fn section(bill: Invoice, heading: Str, next_heading: Str) -> List<Text> {
+  text = render(bill)
+  (_, some(rest)) = text.cut_text(heading) else panic("the heading is printed")
+  (body, _) = rest.cut_text(next_heading)
+  body.lines().filter(line => not line.is_blank()).map(line => unpadded(line))
+}
+
+test "the box office shows each evening's receipts, costs, net and shares" (plan: Plan) {
+  run = model.to_run(plan)
+  bill = invoice.calculate(run)
+  var expected = List<Text>()
+  for i, night in run.evenings {
+    settlement = bill.evenings[i]
+    deducted = settlement.permitted_costs.units
+    expected.push("2027-03-01 show {i}")
+    expected.push("Receipts {in_figures(night.receipts.units)}")
+    if deducted > 0 { expected.push("Permitted costs -{in_figures(deducted)}") }
+    for cost in settlement.costs_not_permitted {
+      kind = cost.kind.replace("\t", "\u{fffd}")
+      expected.push(unpadded("Not a permitted cost: {kind}, {in_figures(cost.amount.units)}"))
+    }
+
+    expected.push("Net to divide {in_figures(max(night.receipts.units - deducted, 0))}")
+    for at, title in night.program {
+      time = run.works.get(title) else panic("the work is listed")
+      expected.push("{title} ({time}) {in_figures(settlement.shares[at].amount.units)}")
+    }
+  }
+
+  expect section(bill, "BOX OFFICE", "RIGHTS HOLDERS") == expected
+}
+
+test "each holder's advance is shown as deducted or as not yet earned" (plan: Plan) {
+  run = model.to_run(plan)
+  bill = invoice.calculate(run)
+  var expected = List<Text>()
+  for i, holder in run.holders {
+    advance = holder.advance.units
+    deducted = min(advance, bill.holders[i].earned.units)
+    expected.push(holder.name)
+    if deducted > 0 { expected.push("Advance deducted -{in_figures(deducted)}") }
+    if advance > deducted {
+      expected.push("Advance not yet earned: {in_figures(advance - deducted)}")
+    }
+  }
+
+  printed = section(bill, "RIGHTS HOLDERS", "TOTAL DUE").filter(line => {
+    line.starts_with("Advance") or run.holders.any(holder => holder.name == line)
+  })
+
+  expect printed == expected
+}
+
+fn advance_lines(advance: Money) -> List<Text> {
+  terms = Agreement { work: "Dawn", role: :notator, percent: 10 }
+  ines = Holder { name: "Ines", advance, agreements: [terms] }
+  bill = invoice.calculate(season([evening(1, ["Dawn"], 1000)], [ines]))
+  section(bill, "RIGHTS HOLDERS", "TOTAL DUE").filter(line => line.starts_with("Advance"))
+}
+
+test "an advance is shown as not yet earned from the first cent above the royalties" {
+  expect advance_lines(0).is_empty()
+  expect advance_lines(0.01) == ["Advance deducted -0.01"]
+  expect advance_lines(100) == ["Advance deducted -100.00"]
+  expect advance_lines(100.01) == ["Advance deducted -100.00", "Advance not yet earned: 0.01"]
+}
+
+test "costs above the receipts are shown in full, and leave nothing to divide" {
+  costs: List<Cost> = [Cost { kind: "card fees", amount: 50 }]
+  bill = invoice.calculate(season([Evening { ..evening(1, ["Dawn"], 30), costs }]))
+  expect section(bill, "BOX OFFICE", "RIGHTS HOLDERS") == [
+    "2027-03-01",
+    "Receipts 30.00",
+    "Permitted costs -50.00",
+    "Net to divide 0.00",
+    "Dawn (30:00) 0.00",
+  ]
+}
