@@ -1,5 +1,6 @@
 // These tests run the real main on a simulated machine.
 import server/scenarios { CommandResult, run_command, start_command }
+import ./model { Plan }
 
 const spring: Str = embed "../examples/spring.json"
 const spring_invoice: Str = embed "../examples/spring.txt"
@@ -87,4 +88,14 @@ test "a guarantee has to say whether it's for each evening or for the run" with 
     spring.replace(`{ "per_evening": 150.00 }`, each("150.00", `{}`)),
     `"holders[0].agreements[0].guarantee": must be per_evening or per_run`,
   )
+}
+
+test "the command gives the library's invoice for any run" (plan: Plan) with scenarios {
+  run = model.to_run(plan)
+  bill = invoice.calculate(run)
+  input = json.encode(run)
+  with_tool(() => {
+    expect run_command("", input: input) == CommandResult { stdout: printout.render(bill) }
+    expect json.decode_strict<invoice.Invoice>(run_command("--json", input: input).stdout) == bill
+  })
 }

@@ -132,3 +132,42 @@ test "costs above the receipts are shown in full, and leave nothing to divide" {
     "Dawn (30:00) 0.00",
   ]
 }
+
+// The lines that explain a royalty, for an agreement that's in one of the model's runs.
+fn expected_lines(royalty: Royalty) -> List<Text> {
+  terms = royalty.agreement
+  var lines: List<Text> = ["{terms.work}, as {terms.role.name}"]
+  if royalty.evenings.is_empty() { return lines + ["Not performed"] }
+
+  percent = terms.percent.text().without_trailing_zeros()
+  for earning in royalty.evenings {
+    label = earning.label else panic("the model labels each evening")
+    share = in_figures(earning.share.units)
+    lines.push("2027-03-01 {label}: {percent}% of {share} {in_figures(earning.percentage.units)}")
+    if terms.guarantee is some(:per_evening(least)) {
+      lines.append(expected_top_up("evening's", least, earning.percentage))
+    }
+  }
+
+  if terms.guarantee is some(:per_run(least)) {
+    lines.append(expected_top_up("run's", least, royalty.percentage))
+  }
+
+  lines
+}
+
+fn expected_top_up(period: Str, least: Money, percentage: Money) -> List<Text> {
+  short = least.units - percentage.units
+  if short <= 0 { return [] }
+  ["To reach the {period} guarantee of {in_figures(least.units)} {in_figures(short)}"]
+}
+
+test "each royalty shows its work, percent, shares and guarantee" (plan: Plan) {
+  bill = invoice.calculate(model.to_run(plan))
+  others = ["ines", "omar", "Advance", "Coaching", "Due"]
+  printed = section(bill, "RIGHTS HOLDERS", "TOTAL DUE")
+    .filter(line => not others.any(start => line.starts_with(start)))
+  expect printed == bill.holders.flat_map(
+    holder => holder.royalties.flat_map(royalty => expected_lines(royalty))
+  )
+}
