@@ -38,6 +38,10 @@ pub fn calculate(run: Run) -> Invoice {
   claim if fails money.TooLarge {} { has_no_mistakes or not costs_fit(run) }
 
   claim if succeeds {
+    result.company == run.company and result.currency == run.currency
+  }
+
+  claim if succeeds {
     result.evenings.size == run.evenings.size and every i in 0..run.evenings.size {
       box_office.is_settled(result.evenings[i], run.evenings[i], run)
     }
