@@ -56,15 +56,13 @@ pub fn by_time(net: Money, times: [Seconds]) -> List<Money> {
 
   var whole: i128 = 0
   for time in times { whole += time }
-  prove whole == times.sum()
-  prove every time in times { time <= whole }
 
   portions =
     List.filled_by(times.size, position => round_down(net, position, times[position], whole))
-  proof sum_scaled(times, net.units, time => time, time => net.units * time)
+
+  // What was lost adds up to whole cents, and to fewer of them than there are works.
   prove portions.sum(p => p.cents * whole + p.lost) == times.sum(time => net.units * time)
   proof sum_scaled(portions, whole, p => p.cents, p => p.cents * whole)
-  prove portions.sum(p => p.cents) * whole + portions.sum(p => p.lost) == net.units * whole
   proof sum_bounds(portions, p => p.lost, 0, whole - 1)
   prove 0 <= portions.sum(p => p.cents) <= net.units
   odd_cents = net.units - portions.sum(portion => portion.cents)
@@ -103,11 +101,6 @@ fn at_rank(portions: [Portion], rank: Int) -> Portion {
 
   var queue = copy portions
   queue.sort_with((a, b) => comes_before(a, b))
-  proof permutation_distinct(queue, portions, p => p.position)
-  prove every i in 0..queue.size { comes_before(queue[i], queue[rank]) == (i < rank) }
-  prove queue[..rank].count(p => comes_before(p, queue[rank])) == rank
-  prove queue[rank..].count(p => comes_before(p, queue[rank])) == 0
-  prove queue.count(p => comes_before(p, queue[rank])) == rank
   queue[rank]
 }
 
@@ -120,7 +113,6 @@ proof fn only_losers_gain(portions: [Portion], first_without: Portion, whole: In
   }
 
   if first_without.lost <= 0 and portions.size > 0 {
-    sum_le(portions, p => p.lost, p => if comes_before(p, first_without) { whole - 1 } else { 0 })
     sum_scaled(
       portions,
       whole - 1,

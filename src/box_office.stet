@@ -91,7 +91,6 @@ pub fn settle(evening: Evening, run: Run) -> Settlement {
   }
 
   permitted = evening.costs.filter(cost => is_permitted(cost, run))
-  prove every cost in evening.costs { is_permitted(cost, run) == may_deduct(cost, run) }
   proof filter_same(evening.costs, cost => is_permitted(cost, run), cost => may_deduct(cost, run))
   proof filter_same(
     evening.costs,

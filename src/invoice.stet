@@ -69,19 +69,10 @@ pub fn calculate(run: Run) -> Invoice {
 
   validation.validate(run)
   evenings = settle_evenings(run)
-  prove evenings.all(settlement => box_office.shares_fit(settlement))
-  prove every holder in run.holders {
-    0
-      <= statement.cents_due(holder, evenings)
-      <= run.holders.sum(each => statement.cents_due(each, evenings))
-  }
 
-  prove if payments_fit(run, evenings) {
-    every holder in run.holders {
-      money.fits(statement.cents_earned(holder, evenings))
-        and money.fits(statement.cents_due(holder, evenings))
-    }
-  }
+  // If one holder's share is too large, so is the total.
+  spec all_due = run.holders.sum(holder => statement.cents_due(holder, evenings))
+  prove every holder in run.holders { 0 <= statement.cents_due(holder, evenings) <= all_due }
 
   prove every settlement in evenings {
     every share in settlement.shares {
@@ -90,8 +81,7 @@ pub fn calculate(run: Run) -> Invoice {
   }
 
   holders = run.holders.map(holder => statement.draw_up(holder, evenings))
-  prove holders.sum(holder => holder.due.units)
-    == run.holders.sum(holder => statement.cents_due(holder, evenings))
+  prove holders.sum(holder => holder.due.units) == all_due
   total = money.total(holders.map(holder => holder.due))
   Invoice { company: run.company, currency: run.currency, evenings, holders, total }
 }

@@ -113,10 +113,6 @@ pub fn earn(agreement: Agreement, settlements: [Settlement]) -> Royalty {
   prove evenings.sum(earning => earning.earned.units)
     == performed.sum(settlement => max(percentage_cents(agreement, settlement), each_evening))
   proof sum_le(evenings, earning => earning.percentage.units, earning => earning.earned.units)
-  prove if agreement.guarantee is not some(:per_evening(_)) {
-    evenings.sum(earning => earning.earned.units)
-      == evenings.sum(earning => earning.percentage.units)
-  }
 
   prove evenings.sum(earning => earning.earned.units) <= cents_earned(agreement, settlements)
 

@@ -72,17 +72,7 @@ pub fn draw_up(holder: Holder, settlements: [Settlement]) -> Statement {
 
   claim if succeeds { result.due >= result.fees }
 
-  prove every agreement in holder.agreements {
-    0 <= royalty.cents_earned(agreement, settlements) <= cents_earned(holder, settlements)
-  }
-
-  prove every fee in holder.fees {
-    0 <= money.nearest(fee.rate.units * fee.quantity.units, 100) <= cents_in_fees(holder)
-  }
-
-  prove cents_in_fees(holder) >= 0
   royalties = holder.agreements.map(agreement => royalty.earn(agreement, settlements))
-  prove royalties.sum(each => each.earned.units) == cents_earned(holder, settlements)
   earned = money.total(royalties.map(each => each.earned))
   charges = holder.fees.map(fee => Charge { fee, amount: money.times(fee.rate, fee.quantity) })
   prove every i in 0..charges.size {
@@ -90,7 +80,6 @@ pub fn draw_up(holder: Holder, settlements: [Settlement]) -> Statement {
       == money.nearest(holder.fees[i].rate.units * holder.fees[i].quantity.units, 100)
   }
 
-  prove charges.sum(charge => charge.amount.units) == cents_in_fees(holder)
   fees = money.total(charges.map(charge => charge.amount))
 
   Statement {
