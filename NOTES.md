@@ -35,7 +35,8 @@ SPEC.md leaves these open. Each has the answer that the program gives today.
   So a work's holders can together get a cent or so more than their percents come to.
 - A percent is from 0 to 100, with up to four decimal places. An amount or a quantity has up to two,
   and can't be negative. Nothing is rounded on the way in.
-- An amount or a total above 92,233,720,368,547,758.07 is refused.
+- An amount or a total above 92,233,720,368,547,758.07 is refused. That includes a holder's
+  royalties before the advance comes off.
 - A cost whose kind isn't permitted isn't deducted, and is shown on the invoice as such.
 - Kinds of cost are matched, and repeated titles, holders and labels are found, without regard to
   case or to spaces at either end. A program or an agreement has to spell a title exactly.

@@ -64,23 +64,38 @@ test "five percent of three quarters of the house" {
 
 For every invoice that `calculate` returns:
 
+- A cost is deducted if its kind is permitted, and otherwise it's listed as not permitted. None is
+  dropped or counted twice.
 - An evening's receipts, less its permitted costs, are divided exactly among all the works on its
   program. Each share is less than a cent from its exact proportion of the running time.
+- The odd cents go to the works that lost most by rounding down, and in a tie to the earlier one. So
+  a place on the program never gets less than a shorter one on the same evening.
 - An agreement earns on the evenings when its work was performed, and on no others.
 - It earns the greater of its percentage and its guarantee, by the evening or by the run as agreed.
 - A holder's advance is deducted once, from royalties only, and never by more than they come to.
 - A holder's share is royalties, less the advance, plus fees, and the total is the sum of the shares.
+  Percentages and fees are rounded to the nearest cent, with a half going up.
 - The run had no repeated work, evening, holder or agreement, no unlisted title, and no work whose
   percents add up to over 100.
 
-A run with none of those mistakes can be refused only as too large.
+A run with none of those mistakes is refused only as too large, and only if one of these really is
+above 92,233,720,368,547,758.07: an evening's permitted costs, a holder's royalties before the
+advance, or the invoice's total.
+
+The proofs start at a `Run` and stop at an `Invoice`, and they cover calls that finish without
+running out of memory. They take two kinds of cost, or two names, to be the same when Stet's
+`unicode.name_key` says so.
 
 ## What's only tested
 
-- That "too large" is kept for amounts that really don't fit.
-- Which costs count as permitted, and which names count as the same, since both ignore case.
-- Which work gets an odd cent, and that the order of evenings and holders changes nobody's share.
-- Reading JSON and running times, the error messages, and the printed and JSON invoices.
+- That `name_key` ignores case, spaces at either end and how an accent was typed, and tells other
+  spellings apart.
+- That the order of evenings, holders and agreements changes nobody's share.
+- Reading JSON and running times. That includes refusing an unknown field, a field or a title that's
+  given twice, and a guarantee with both `per_evening` and `per_run`.
+- Which mistake a refusal names, the error messages and the exit codes.
+- The printed and JSON invoices. The printed box office, royalties, advances and totals are checked
+  on generated runs. The wording of fees and the layout are checked on one example.
 
 Whole invoices are also compared with a plain model, on generated runs. The time taken grows with
 evenings times agreements: 10,000 evenings with 900 agreements take about a quarter of a second.
