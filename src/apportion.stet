@@ -56,13 +56,16 @@ pub fn by_time(net: Money, times: [Seconds]) -> List<Money> {
 
   var whole: i128 = 0
   for time in times { whole += time }
+  prove whole == times.sum()
 
   portions =
     List.filled_by(times.size, position => round_down(net, position, times[position], whole))
 
   // What was lost adds up to whole cents, and to fewer of them than there are works.
+  proof sum_scaled(times, net.units, time => time, time => net.units * time)
   prove portions.sum(p => p.cents * whole + p.lost) == times.sum(time => net.units * time)
   proof sum_scaled(portions, whole, p => p.cents, p => p.cents * whole)
+  prove portions.sum(p => p.cents) * whole + portions.sum(p => p.lost) == net.units * whole
   proof sum_bounds(portions, p => p.lost, 0, whole - 1)
   prove 0 <= portions.sum(p => p.cents) <= net.units
   odd_cents = net.units - portions.sum(portion => portion.cents)
