@@ -1,3 +1,4 @@
+import ./problem { Problem }
 import ./run { Agreement, Cost, Evening, Fee, Holder }
 import ./samples { evening, season }
 
@@ -89,4 +90,26 @@ test "amounts that the invoice never adds together may each be the largest" {
   }
 
   expect calculate(season(evenings, [ines])).total == largest
+}
+
+test "a holder who's pasted in a second time isn't paid twice" {
+  (first, second) = each(
+    ("Ruth Okafor", "Ruth\u{a0}Okafor"),
+    ("Ruth Okafor", "Ruth  Okafor"),
+    ("Ruth Okafor", "Ruth Okafor\u{200e}"),
+    ("I\u{15f}\u{131}k", "I\u{15e}IK"),
+  )
+
+  terms = Agreement { work: "Dawn", role: :notator, percent: 10 }
+  run = season([evening(1, ["Dawn"], 1000)], [holder(first, terms), holder(second, terms)])
+  expect calculate(run) fails Problem.repeated_holder(second)
+}
+
+test "a permitted cost comes off even if its space is a no-break one" {
+  costs: List<Cost> = [Cost { kind: "sales\u{a0}tax", amount: 100 }]
+  expect calculate(season([Evening { ..evening(1, ["Dawn"], 1000), costs }])).evenings[0].net == 900
+}
+
+test "a label that nobody can see is blank, so it can't tell two evenings apart" {
+  expect Name.of("\u{200e}") is none
 }
