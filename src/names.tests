@@ -1,0 +1,84 @@
+// Tries every rule that compares names, on names that are typed in many ways. What counts as the
+// same name is worked out from the table's cases, and never from the text.
+import ./invoice
+import ./problem { Problem }
+import ./run { Cost, Evening, Holder, Name, Run }
+import ./running_time { RunningTime }
+import ./samples { evening, march, season }
+
+// What a reader sees, each with the ways in which it may be typed.
+table Glyph  | spellings: [Str; 4] {
+  gap        | [" ", "\u{a0}", " \t ", "\u{202f}\u{200b}\u{3000}"]
+  e          | ["e", "E", "e\u{ad}", "\u{feff}E"]
+  accented_e | ["\u{e9}", "\u{c9}", "e\u{301}", "E\u{200d}\u{301}"]
+  i          | ["i", "I", "\u{131}", "\u{130}"]
+  s          | ["s", "S", "s\u{200e}", "\u{202b}S\u{202c}"]
+  hyphen     | ["-", "-\u{200b}", "\u{2060}-", "-\u{fe0f}"]
+}
+
+type Spelling = Int where 0 <= it <= 3
+
+data Keystroke { glyph: Glyph, spelling: Spelling }
+
+fn typed(keys: [Keystroke]) -> Text { keys.map(key => key.glyph.spellings[key.spelling]).join("") }
+
+fn words_seen(keys: [Keystroke]) -> List<Text> {
+  seen = keys.map(key => if key.glyph is :gap { " " } else { "<{key.glyph.name}>" }).join("")
+  seen.words().map(word => Text(word))
+}
+
+fn is_refused(run: Run, expected: Problem) -> Bool {
+  _ = invoice.calculate(run) catch Problem(problem) {
+    expect problem == expected
+    return true
+  }
+
+  false
+}
+
+fn expect_same(first: Name, second: Name, are_same: Bool) {
+  holders: List<Holder> = [Holder { name: first }, Holder { name: second }]
+  expect is_refused(season([], holders), :repeated_holder(second)) == are_same
+
+  night = evening(1, ["Dawn"], 1000)
+  evenings: List<Evening> = [Evening { ..night, label: first }, Evening { ..night, label: second }]
+  expect is_refused(season(evenings), :repeated_evening(march(1))) == are_same
+
+  // A Map has no room for one spelling twice.
+  if first != second {
+    works = Map.of([first, second], title => (title, RunningTime { seconds: 60 }))
+    expect is_refused(Run { ..season([]), works }, :repeated_work(second)) == are_same
+  }
+
+  costs: List<Cost> = [Cost { kind: second, amount: 100 }]
+  bill = invoice.calculate(Run { ..season([Evening { ..night, costs }]), permitted_costs: [first] })
+  expect bill.evenings[0].net == if are_same { 900 } else { 1000 }
+}
+
+test "a name is the same however it's typed" (keys: List<(Keystroke, Spelling)>) {
+  first = keys.map(((key, _)) => key)
+  second = keys.map(((key, spelling)) => Keystroke { ..key, spelling })
+  if words_seen(first).is_empty() { return }
+  expect_same(typed(first), typed(second), true)
+}
+
+test "two names are the same only if they read the same" (
+  first: List<Keystroke>,
+  added: Keystroke,
+  position: u8,
+) {
+  var second = copy first
+  second.insert(Int(position) % (first.size + 1), added)
+  if words_seen(first).is_empty() { return }
+  expect_same(typed(first), typed(second), words_seen(first) == words_seen(second))
+}
+
+test "each glyph is told apart from the others" {
+  first = Keystroke { glyph: each(Glyph.all), spelling: each(0..4) }
+  second = Keystroke { glyph: each(Glyph.all), spelling: each(0..4) }
+  expect_same("a{typed([first])}z", "a{typed([second])}z", first.glyph == second.glyph)
+}
+
+test "a name is blank if there's nothing in it to see" (keys: List<Keystroke>) {
+  expect (Name.of(typed(keys)) is none) == words_seen(keys).is_empty()
+}
