@@ -39,7 +39,9 @@ SPEC.md leaves these open. Each has the answer that the program gives today.
   royalties before the advance comes off.
 - A cost whose kind isn't permitted isn't deducted, and is shown on the invoice as such.
 - Kinds of cost are matched, and repeated titles, holders and labels are found, without regard to
-  case or to spaces at either end. A program or an agreement has to spell a title exactly.
+  case, spacing, invisible characters or how an accent was typed. Turkish ı and İ count as i. A
+  program or an agreement has to spell a title exactly.
+- A name with nothing in it to see is refused as blank.
 - A field that's given twice is refused, and so is a guarantee with both `per_evening` and `per_run`.
 - Two performances on one date need different labels. Each counts as an evening.
 - A program has at least one work, so a canceled evening is left out of the run. A work's running

@@ -83,13 +83,13 @@ above 92,233,720,368,547,758.07: an evening's permitted costs, a holder's royalt
 advance, or the invoice's total.
 
 The proofs start at a `Run` and stop at an `Invoice`, and they cover calls that finish without
-running out of memory. They take two kinds of cost, or two names, to be the same when Stet's
-`unicode.name_key` says so.
+running out of memory. They take two kinds of cost, or two names, to be the same when `names.key`
+says so, and that function is only tested.
 
 ## What's only tested
 
-- That `name_key` ignores case, spaces at either end and how an accent was typed, and tells other
-  spellings apart.
+- That `names.key` ignores case, spacing, invisible characters and how an accent was typed, and
+  tells other spellings apart.
 - That the order of evenings, holders and agreements changes nobody's share.
 - Reading JSON and running times. That includes refusing an unknown field, a field or a title that's
   given twice, and a guarantee with both `per_evening` and `per_run`.

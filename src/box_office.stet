@@ -1,8 +1,8 @@
 // Takes the permitted costs off an evening's receipts, and divides the rest among its works.
 import time
-import unicode
 import ./apportion
 import ./money { Money }
+import ./names
 import ./problem { Problem }
 import ./run { Cost, Evening, Name, Run }
 import ./running_time { RunningTime }
@@ -23,7 +23,7 @@ pub data Settlement {
 // Whether the run lets this cost come off the receipts. The code has its own test, `is_permitted`.
 // Keep the two apart, or one slip would change both.
 pub spec fn may_deduct(cost: Cost, run: Run) -> Bool {
-  any kind in run.permitted_costs { unicode.name_key(kind) == unicode.name_key(cost.kind) }
+  any kind in run.permitted_costs { names.key(kind) == names.key(cost.kind) }
 }
 
 pub spec fn permitted_cents(evening: Evening, run: Run) -> Int {
@@ -115,7 +115,8 @@ pub fn settle(evening: Evening, run: Run) -> Settlement {
 fn is_permitted(cost: Cost, run: Run) -> Bool {
   claim result == may_deduct(cost, run)
 
-  run.permitted_costs.any(kind => unicode.name_key(kind) == unicode.name_key(cost.kind))
+  key = names.key(cost.kind)
+  run.permitted_costs.any(kind => names.key(kind) == key)
 }
 
 fn divide(net: Money, evening: Evening, run: Run) -> List<Share> {

@@ -1,11 +1,11 @@
 // What the archive enters for one run of performances.
 import json { Json }
 import time
-import unicode
 import ./money { Money, Percent, Quantity }
+import ./names
 import ./running_time { RunningTime }
 
-pub type Name = Text where not unicode.trim(it).is_empty(), "can't be blank"
+pub type Name = Text where not names.is_blank(it), "can't be blank"
 
 pub data Run is Json {
   company: Name,

@@ -1,6 +1,6 @@
 // Refuses the mistakes in a run that would otherwise give a plausible but wrong invoice.
-import unicode { name_key }
 import ./money
+import ./names
 import ./problem { Problem }
 import ./run { Holder, Run }
 
@@ -24,9 +24,9 @@ pub spec fn millionths_promised(work: Text, run: Run) -> Int {
 }
 
 pub spec fn has_no_repeats(run: Run) -> Bool {
-  are_distinct(run.works.keys(), title => name_key(title))
-    and are_distinct(run.evenings, evening => (evening.date, name_key(evening.label else "")))
-    and are_distinct(run.holders, holder => name_key(holder.name))
+  are_distinct(run.works.keys(), title => names.key(title))
+    and are_distinct(run.evenings, evening => (evening.date, names.key(evening.label else "")))
+    and are_distinct(run.holders, holder => names.key(holder.name))
 }
 
 pub spec fn is_valid(run: Run) -> Bool {
@@ -50,15 +50,15 @@ fn refuse_repeats(run: Run) {
 
   // With both "Dawn" and "dawn" listed, a program could name one and an agreement the other.
   titles = run.works.keys()
-  if find_repeat(titles.map(title => name_key(title))) is some(at) {
+  if find_repeat(titles.map(title => names.key(title))) is some(at) {
     fail Problem.repeated_work(titles[at])
   }
 
-  performances = run.evenings.map(evening => (evening.date, name_key(evening.label else "")))
+  performances = run.evenings.map(evening => (evening.date, names.key(evening.label else "")))
   if find_repeat(performances) is some(at) { fail Problem.repeated_evening(run.evenings[at].date) }
 
   // A holder who's listed twice could have one advance deducted twice.
-  if find_repeat(run.holders.map(holder => name_key(holder.name))) is some(at) {
+  if find_repeat(run.holders.map(holder => names.key(holder.name))) is some(at) {
     fail Problem.repeated_holder(run.holders[at].name)
   }
 }
