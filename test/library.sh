@@ -1,0 +1,36 @@
+#!/bin/sh
+# Adds the library to a new project, as a user would, and calls it from there.
+set -eu
+
+library=$(cd "$(dirname "$0")/.." && pwd)
+stet new caller tool empty
+cd caller
+stet add "$library" local/royalties
+
+cat > src/caller.stet <<'END'
+import time
+import local/royalties { Agreement, Evening, Holder, Problem, Run, RunningTime }
+
+fn run_of(title: royalties.Name) -> Run {
+  date = time.Date { year: 2027, month: 3, day: 5 }
+  terms = Agreement { work: "Dawn", role: :choreographer, percent: 5, guarantee: :per_evening(150) }
+  Run {
+    company: "Harbor Ballet",
+    currency: "USD",
+    works: Map.of_pairs([("Dawn", RunningTime { seconds: 1800 })]),
+    evenings: [Evening { date, program: [title], receipts: 6000 }],
+    holders: [Holder { name: "Ines Varga", advance: 100, agreements: [terms] }],
+  }
+}
+
+test "a caller gets an invoice, and can print it" {
+  bill = royalties.calculate(run_of("Dawn"))
+  expect bill.holders[0].earned == 300 and bill.total == 200
+  expect royalties.render(bill).ends_with(" 200.00\n")
+}
+
+test "a caller can tell why a run was refused" {
+  expect royalties.calculate(run_of("Dusk")) fails Problem.unknown_work_in_program(_, "Dusk")
+}
+END
+stet test src/caller.stet
