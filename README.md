@@ -32,20 +32,18 @@ A work that owes no royalty is listed in `works`, and has no agreement.
 
 ## The library
 
-Build a `Run` (src/run.stet) and pass it to `invoice.calculate`. That does no input or output, and
-fails with a `problem.Problem` or `money.TooLarge`. `printout.render` lays out the result. In a file
-in src/:
+Add this folder to your project with `stet add DIR local/royalties`. [royalties.stet](royalties.stet)
+lists what you can use. Build a `Run` (src/run.stet has its fields) and pass it to `calculate`. That
+does no input or output, and fails with a `Problem` or `TooLarge`. `render` lays out the result.
 
 ```stet
 import time
-import ./invoice
-import ./run { Agreement, Evening, Holder, Run }
-import ./running_time { RunningTime }
+import local/royalties { Agreement, Evening, Holder, Run, RunningTime }
 
 test "five percent of three quarters of the house" {
   date = time.Date { year: 2027, month: 3, day: 5 }
   terms = Agreement { work: "Dawn", role: :choreographer, percent: 5, guarantee: :per_evening(150) }
-  bill = invoice.calculate(Run {
+  bill = royalties.calculate(Run {
     company: "Harbor Ballet",
     currency: "USD",
     works: Map.of_pairs([

@@ -1,4 +1,4 @@
-// The library's entry point: `calculate` turns a run into an invoice.
+// Turns a run into an invoice. The library and the command both call `calculate`.
 import json { Json }
 import ./box_office { Settlement }
 import ./money { Money }
