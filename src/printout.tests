@@ -48,6 +48,11 @@ test "a name can't forge a line or control the terminal" {
   expect not text.contains("\u{1b}")
 }
 
+test "a holder's name can't pass for the total" {
+  text = render(invoice.calculate(season([], [Holder { name: "TOTAL DUE, USD     5.00" }])))
+  expect text.lines().count(line => line.starts_with("TOTAL DUE")) == 1
+}
+
 // Writes cents as 1,234.50, without the help of the code that prints invoices.
 fn in_figures(cents: Int) -> Text { "{(cents / 100).with_commas()}.{(cents % 100).zero_pad(2)}" }
 
