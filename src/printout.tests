@@ -1,5 +1,6 @@
 import ./model { Plan }
-import ./run { Agreement, Cost, Evening, Holder }
+import ./run { Agreement, Cost, Evening, Holder, Run }
+import ./running_time { RunningTime }
 import ./samples { evening, season }
 
 // The amount in a line's right-hand column, if it has one.
@@ -175,4 +176,47 @@ test "each royalty shows its work, percent, shares and guarantee" (plan: Plan) {
   expect printed == bill.holders.flat_map(
     holder => holder.royalties.flat_map(royalty => expected_lines(royalty))
   )
+}
+
+// Each place where a name is entered.
+type Field = company | currency | title | label | cost_kind | holder | description
+
+// An invoice with every kind of line, which has `name` in one field and plain words in the others.
+fn lines_with(field: Field, name: Name) -> List<Text> {
+  entered: List<Name> = Field.all.map(other => if other == field { name } else { other.name })
+  title = entered[Int(Field.title)]
+  costs: List<Cost> = [
+    Cost { kind: "sales tax", amount: 10 },
+    Cost { kind: entered[Int(Field.cost_kind)], amount: 20 },
+  ]
+
+  holder = Holder {
+    name: entered[Int(Field.holder)],
+    advance: 900,
+    agreements: [
+      Agreement { work: title, role: :notator, percent: 5, guarantee: :per_evening(70) },
+      Agreement { work: "Gale", role: :notator },
+    ],
+    fees: [Fee { kind: :coaching, description: entered[Int(Field.description)], rate: 85 }],
+  }
+
+  night = Evening { ..evening(1, [title], 1000), label: entered[Int(Field.label)], costs }
+  var run = Run {
+    ..season([night], [holder]),
+    company: entered[Int(Field.company)],
+    currency: entered[Int(Field.currency)],
+  }
+
+  run.works[title] = RunningTime { seconds: 60 }
+  render(invoice.calculate(run)).lines().map(line => unpadded(line))
+}
+
+test "no name, wherever it's entered, prints as another of the invoice's lines" {
+  field = each(Field.all)
+  plain = lines_with(field, "plain")
+  for line in plain {
+    name = Name.of(line) else continue
+    expect lines_with(field, name).count(other => other == line)
+      <= plain.count(other => other == line)
+  }
 }
