@@ -19,7 +19,7 @@ BOX OFFICE
 
 RIGHTS HOLDERS
 
-Estate of Ines Varga
+Holder: Estate of Ines Varga
   Dawn Passage, as choreographer
     2027-03-05: 5% of 6,000.00                     300.00
     2027-03-06 matinee: 5% of 2,000.01             100.00
@@ -27,7 +27,7 @@ Estate of Ines Varga
   Advance deducted                                -200.00
   Due                                              250.00
 
-Omar Lind
+Holder: Omar Lind
   Ember, as composer
     2027-03-05: 2.5% of 4,500.00                   112.50
     To reach the run's guarantee of 250.00         137.50
@@ -35,14 +35,14 @@ Omar Lind
   Advance not yet earned: 50.00
   Due                                                0.00
 
-Ruth Okafor
+Holder: Ruth Okafor
   Dawn Passage, as notator
     2027-03-05: 1% of 6,000.00                      60.00
     2027-03-06 matinee: 1% of 2,000.01              20.00
   Coaching: studio hours, 12.5 at 85.00          1,062.50
   Due                                            1,142.50
 
-The Archive
+Holder: The Archive
   Score rental: Dawn Passage                       400.00
   Due                                              400.00
 

@@ -41,7 +41,8 @@ fn Page.add_evening(edit self, settlement: Settlement) {
 }
 
 fn Page.add_holder(edit self, holder: Statement) {
-  @add_heading(holder.holder)
+  // On a line by itself, a name could pass for any other line, such as the total.
+  @add_heading("Holder: {holder.holder}")
   for each in holder.royalties { @add_royalty(each) }
   if holder.advance_deducted > 0 { @add_line("  Advance deducted", -holder.advance_deducted) }
   if holder.advance_left > 0 {

@@ -99,16 +99,15 @@ test "each holder's advance is shown as deducted or as not yet earned" (plan: Pl
   for i, holder in run.holders {
     advance = holder.advance.units
     deducted = min(advance, bill.holders[i].earned.units)
-    expected.push(holder.name)
+    expected.push("Holder: {holder.name}")
     if deducted > 0 { expected.push("Advance deducted -{in_figures(deducted)}") }
     if advance > deducted {
       expected.push("Advance not yet earned: {in_figures(advance - deducted)}")
     }
   }
 
-  printed = section(bill, "RIGHTS HOLDERS", "TOTAL DUE").filter(line => {
-    line.starts_with("Advance") or run.holders.any(holder => holder.name == line)
-  })
+  printed = section(bill, "RIGHTS HOLDERS", "TOTAL DUE")
+    .filter(line => line.starts_with("Advance") or line.starts_with("Holder: "))
 
   expect printed == expected
 }
@@ -170,7 +169,7 @@ fn expected_top_up(period: Str, least: Money, percentage: Money) -> List<Text> {
 
 test "each royalty shows its work, percent, shares and guarantee" (plan: Plan) {
   bill = invoice.calculate(model.to_run(plan))
-  others = ["ines", "omar", "Advance", "Coaching", "Due"]
+  others = ["Holder: ", "Advance", "Coaching", "Due"]
   printed = section(bill, "RIGHTS HOLDERS", "TOTAL DUE")
     .filter(line => not others.any(start => line.starts_with(start)))
   expect printed == bill.holders.flat_map(
