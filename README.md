@@ -92,8 +92,8 @@ says so, and that function is only tested.
 - Reading JSON and running times. That includes refusing an unknown field, a field or a title that's
   given twice, and a guarantee with both `per_evening` and `per_run`.
 - Which mistake a refusal names, the error messages and the exit codes.
-- The printed and JSON invoices. The printed box office, royalties, advances and totals are checked
-  on generated runs. The wording of fees and the layout are checked on one example.
+- The printed and JSON invoices. The printed box office, royalties, advances, fees and totals are
+  checked on generated runs. The layout is checked on one example.
 
 Whole invoices are also compared with a plain model, on generated runs. The time taken grows with
 evenings times agreements: 10,000 evenings with 900 agreements take about a quarter of a second.

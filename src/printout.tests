@@ -1,5 +1,6 @@
 import ./model { Plan }
-import ./run { Agreement, Cost, Evening, Holder, Run }
+import ./money { Quantity }
+import ./run { Agreement, Cost, Evening, Fee, FeeKind, Holder, Run }
 import ./running_time { RunningTime }
 import ./samples { evening, season }
 
@@ -175,6 +176,22 @@ test "each royalty shows its work, percent, shares and guarantee" (plan: Plan) {
   expect printed == bill.holders.flat_map(
     holder => holder.royalties.flat_map(royalty => expected_lines(royalty))
   )
+}
+
+test "a fee shows its kind and description, and its quantity and rate unless it's for one" (
+  cents: u32,
+) {
+  (kind, heading) = each((FeeKind.score_rental, "Score rental"), (FeeKind.coaching, "Coaching"))
+  (hundredths, shown) =
+    each((0, "0"), (1, "0.01"), (100, "1"), (101, "1.01"), (1050, "10.5"), (10_000, "100"))
+  rate = Amount.units(cents)
+  fee = Fee { kind, description: "Dawn", rate, quantity: Quantity.units(hundredths) }
+  bill = invoice.calculate(season([], [Holder { name: "Ines", fees: [fee] }]))
+
+  detail = if shown == "1" { "" } else { ", {shown} at {in_figures(cents)}" }
+  amount = in_figures((Int(cents) * hundredths + 50) / 100)
+  expect section(bill, "Holder: Ines", "TOTAL DUE")
+    == ["{heading}: Dawn{detail} {amount}", "Due {amount}"]
 }
 
 // Each place where a name is entered.
