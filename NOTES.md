@@ -15,7 +15,15 @@ SPEC.md leaves these open. Each has the answer that the program gives today.
 5. **What if an evening's permitted costs are more than its receipts?** Its works divide nothing,
    guarantees still apply, and the loss isn't carried to another evening.
 6. **Do all currencies have cents?** The program assumes so. A run has one currency, which is only
-   a label, and every amount has two decimal places.
+   a label, and every amount has two decimal places. So 10% of 1,005 yen is billed as 100.50, and
+   dinars with three places are refused.
+7. **Are names that are nearly alike the same?** No. "O'Brien" and "O’Brien", or "Ines" and "Inés",
+   are two holders, and both are paid. They could be refused, at the cost of refusing some real pairs.
+8. **May a work's holders together get more than their percents come to?** Yes, by up to half a cent
+   for each agreement on each evening. Two holders with 50% of 1,000.01 get 500.01 each. The
+   percentages could instead be divided to the cent, as an evening is.
+9. **Is an agreement with no percent and no guarantee a mistake?** It's accepted, and printed as 0%.
+   `"guarantee": null` counts as no guarantee. Refusing these would catch terms that were left out.
 
 ## Rules that must always hold
 1. An evening's receipts, less only the permitted costs, are divided among its works to the cent, by
@@ -32,7 +40,6 @@ SPEC.md leaves these open. Each has the answer that the program gives today.
 - When an evening doesn't divide evenly, the odd cents go to the works that lost most by rounding
   down, and in a tie to the earlier one on the program.
 - A percentage is rounded to the cent on each evening, and a fee on each line. Half a cent goes up.
-  So a work's holders can together get a cent or so more than their percents come to.
 - A percent is from 0 to 100, with up to four decimal places. An amount or a quantity has up to two,
   and can't be negative. Nothing is rounded on the way in.
 - An amount or a total above 92,233,720,368,547,758.07 is refused. That includes a holder's

@@ -60,12 +60,13 @@ test "five percent of three quarters of the house" {
 
 ## What's proved
 
-For every invoice that `calculate` returns:
+For every invoice that `invoice.calculate` returns:
 
 - A cost is deducted if its kind is permitted, and otherwise it's listed as not permitted. None is
   dropped or counted twice.
 - An evening's receipts, less its permitted costs, are divided exactly among all the works on its
-  program. Each share is less than a cent from its exact proportion of the running time.
+  program. Each share is less than a cent from its exact proportion of the running time. If those
+  costs are more than the receipts, each share is zero.
 - The odd cents go to the works that lost most by rounding down, and in a tie to the earlier one. So
   a place on the program never gets less than a shorter one on the same evening.
 - An agreement earns on the evenings when its work was performed, and on no others.
@@ -89,6 +90,7 @@ says so, and that function is only tested.
 - That `names.key` ignores case, spacing, invisible characters and how an accent was typed, and
   tells other spellings apart.
 - That the order of evenings, holders and agreements changes nobody's share.
+- That the command and royalties.stet pass a run to `invoice.calculate`, and its invoice back.
 - Reading JSON and running times. That includes refusing an unknown field, a field or a title that's
   given twice, and a guarantee with both `per_evening` and `per_run`.
 - Which mistake a refusal names, the error messages and the exit codes.
@@ -96,4 +98,5 @@ says so, and that function is only tested.
   checked on generated runs. The layout is checked on one example.
 
 Whole invoices are also compared with a plain model, on generated runs. The time taken grows with
-evenings times agreements: 10,000 evenings with 900 agreements take about a quarter of a second.
+agreements times the number of evenings and works: 10,000 evenings of 300 works with 900 agreements
+take about a quarter of a second.
