@@ -1,6 +1,6 @@
 import ./problem { Problem }
 import ./run { Agreement, Cost, Evening, Fee, Holder }
-import ./samples { evening, season }
+import ./samples { evening, march, premiere, season }
 
 fn holder(name: Name, agreement: Agreement, advance: Money = 0) -> Holder {
   Holder { name, advance, agreements: [agreement] }
@@ -112,4 +112,29 @@ test "a permitted cost comes off even if its space is a no-break one" {
 
 test "a label that nobody can see is blank, so it can't tell two evenings apart" {
   expect Name.of("\u{200e}") is none
+}
+
+test "a holder who's entered again with a curly apostrophe isn't paid twice" {
+  run = premiere(["Pat O'Brien", "Pat O\u{2019}Brien"])
+  expect calculate(run) fails Problem.repeated_holder("Pat O\u{2019}Brien")
+}
+
+test "names that differ by a missing apostrophe or accent are each paid" {
+  bill = calculate(premiere(["Pat O'Brien", "Pat OBrien", "Ines", "In\u{e9}s"]))
+  expect bill.holders.map(each => each.due) == [100, 100, 100, 100]
+  expect bill.total == 400
+}
+
+test "a cost comes off even if it was permitted with a no-break hyphen" {
+  var run = Run { ..premiere(["Ann"]), permitted_costs: ["credit\u{2011}card fees"] }
+  run.evenings[0].costs = [Cost { kind: "credit-card fees", amount: 200 }]
+  bill = calculate(run)
+  expect bill.evenings[0].net == 800 and bill.holders[0].due == 80
+}
+
+test "an evening that's entered again with a dash for its hyphen isn't billed twice" {
+  var run = premiere(["Ann"])
+  night = run.evenings[0]
+  run.evenings = [Evening { ..night, label: "2-4 pm" }, Evening { ..night, label: "2\u{2013}4 pm" }]
+  expect calculate(run) fails Problem.repeated_evening(march(5))
 }

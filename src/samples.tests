@@ -1,7 +1,7 @@
 // Small runs that the tests build on.
 import time
 import ./money { Money }
-import ./run { Evening, Holder, Program, Run }
+import ./run { Agreement, Evening, Holder, Name, Program, Run }
 import ./running_time { RunningTime }
 
 pub fn march(day: Int) -> time.Date { time.Date.of(2027, 3, day) else panic("not a day in March") }
@@ -24,5 +24,17 @@ pub fn season(take evenings: List<Evening>, take holders: List<Holder> = []) -> 
     ]),
     evenings,
     holders,
+  }
+}
+
+// Dawn Passage takes 1,000.00 on one evening, and each of these composers has 10% of it.
+pub fn premiere(composers: [Name]) -> Run {
+  terms = Agreement { work: "Dawn Passage", role: :composer, percent: 10 }
+  Run {
+    company: "Harbor Ballet",
+    currency: "USD",
+    works: Map.of_pairs([("Dawn Passage", RunningTime { seconds: 1800 })]),
+    evenings: [evening(5, ["Dawn Passage"], 1000)],
+    holders: composers.map(name => Holder { name, agreements: [terms] }),
   }
 }
