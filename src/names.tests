@@ -7,20 +7,38 @@ import ./running_time { RunningTime }
 import ./samples { evening, march, season }
 
 // What a reader sees, each with the ways in which it may be typed.
-table Glyph  | spellings: [Str; 4] {
+table Glyph  | spellings: [Str] {
   gap        | [" ", "\u{a0}", " \t ", "\u{202f}\u{200b}\u{3000}"]
   e          | ["e", "E", "e\u{ad}", "\u{feff}E"]
   accented_e | ["\u{e9}", "\u{c9}", "e\u{301}", "E\u{200d}\u{301}"]
   i          | ["i", "I", "\u{131}", "\u{130}"]
   s          | ["s", "S", "s\u{200e}", "\u{202b}S\u{202c}"]
-  hyphen     | ["-", "-\u{200b}", "\u{2060}-", "-\u{fe0f}"]
+  apostrophe | ["'", "\u{2018}", "\u{2019}", "\u{2bc}"]
+  quote      | ["\"", "\u{201c}", "\u{201d}"]
+  hyphen     | hyphens
 }
 
-type Spelling = Int where 0 <= it <= 3
+const hyphens: [Str] = [
+  "-",
+  "\u{2010}",
+  "\u{2011}",
+  "\u{2012}",
+  "\u{2013}",
+  "\u{2014}",
+  "\u{2212}",
+  "-\u{200b}",
+  "\u{2060}-",
+  "-\u{fe0f}",
+]
+
+// A position in a glyph's spellings, which starts again after the last one.
+type Spelling = u8
 
 data Keystroke { glyph: Glyph, spelling: Spelling }
 
-fn typed(keys: [Keystroke]) -> Text { keys.map(key => key.glyph.spellings[key.spelling]).join("") }
+fn typed(keys: [Keystroke]) -> Text {
+  keys.map(key => key.glyph.spellings[key.spelling % key.glyph.spellings.size]).join("")
+}
 
 fn words_seen(keys: [Keystroke]) -> List<Text> {
   seen = keys.map(key => if key.glyph is :gap { " " } else { "<{key.glyph.name}>" }).join("")
@@ -74,9 +92,35 @@ test "two names are the same only if they read the same" (
 }
 
 test "each glyph is told apart from the others" {
-  first = Keystroke { glyph: each(Glyph.all), spelling: each(0..4) }
-  second = Keystroke { glyph: each(Glyph.all), spelling: each(0..4) }
-  expect_same("a{typed([first])}z", "a{typed([second])}z", first.glyph == second.glyph)
+  first = each(Glyph.all)
+  second = each(Glyph.all)
+  for one in first.spellings {
+    for other in second.spellings { expect_same("a{one}z", "a{other}z", first == second) }
+  }
+}
+
+test "no glyph is dropped" {
+  for spelling in each(Glyph.all).spellings { expect_same("a{spelling}z", "az", false) }
+}
+
+test "other marks, and letters of other alphabets, stay different however alike they look" {
+  (plain, look_alike) = each(
+    ("'", "`"),
+    ("'", "\u{b4}"),
+    ("'", "\u{2bb}"),
+    ("'", "\u{201a}"),
+    ("\"", "''"),
+    ("\"", "\u{201e}"),
+    ("-", "--"),
+    ("-", "\u{2015}"),
+    ("e", "\u{435}"),
+  )
+
+  expect_same("a{plain}z", "a{look_alike}z", false)
+}
+
+test "the apostrophe that's part of the letter U+0149 counts like any other" {
+  for mark in Glyph.apostrophe.spellings { expect_same("\u{149} Dans", "{mark}n Dans", true) }
 }
 
 test "a name is blank if there's nothing in it to see" (keys: List<Keystroke>) {

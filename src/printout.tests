@@ -236,3 +236,8 @@ test "no name, wherever it's entered, prints as another of the invoice's lines" 
       <= plain.count(other => other == line)
   }
 }
+
+test "a name is printed with the marks that were entered" {
+  name = "\u{201c}O\u{2019}Brien\u{2011}Lind\u{201d}"
+  expect lines_with(each(Field.all), name).any(line => line.contains(name))
+}
