@@ -17,8 +17,6 @@ SPEC.md leaves these open. Each has the answer that the program gives today.
 6. **Do all currencies have cents?** The program assumes so. A run has one currency, which is only
    a label, and every amount has two decimal places. So 10% of 1,005 yen is billed as 100.50, and
    dinars with three places are refused.
-7. **Are names that are nearly alike the same?** No. "O'Brien" and "O’Brien", or "Ines" and "Inés",
-   are two holders, and both are paid. They could be refused, at the cost of refusing some real pairs.
 8. **May a work's holders together get more than their percents come to?** Yes, by up to half a cent
    for each agreement on each evening. Two holders with 50% of 1,000.01 get 500.01 each. The
    percentages could instead be divided to the cent, as an evening is.
@@ -35,6 +33,8 @@ SPEC.md leaves these open. Each has the answer that the program gives today.
    advance, plus fees.
 6. Nobody is billed twice for an evening or an agreement, and nobody goes unpaid over a misspelled
    title.
+7. Which apostrophe, quote or hyphen was typed never gets anyone paid twice, or leaves a permitted
+   cost undeducted. README.md lists the marks.
 
 ## Other rules
 - When an evening doesn't divide evenly, the odd cents go to the works that lost most by rounding
@@ -45,9 +45,6 @@ SPEC.md leaves these open. Each has the answer that the program gives today.
 - An amount or a total above 92,233,720,368,547,758.07 is refused. That includes a holder's
   royalties before the advance comes off.
 - A cost whose kind isn't permitted isn't deducted, and is shown on the invoice as such.
-- Kinds of cost are matched, and repeated titles, holders and labels are found, without regard to
-  case, spacing, invisible characters or how an accent was typed. Turkish ı and İ count as i. A
-  program or an agreement has to spell a title exactly.
 - A name with nothing in it to see is refused as blank.
 - A field that's given twice is refused, and so is a guarantee with both `per_evening` and `per_run`.
 - Two performances on one date need different labels. Each counts as an evening.

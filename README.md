@@ -30,6 +30,22 @@ brackets here can be left out, and any other is refused.
 
 A work that owes no royalty is listed in `works`, and has no agreement.
 
+## When two names are the same
+
+Kinds of cost are matched, and repeated holders, listed titles and labels are found, without regard
+to case, spacing, invisible characters or how an accent was typed. Turkish ı and İ count as i, and
+each of these groups counts as one mark:
+
+- apostrophes: U+0027, U+2018, U+2019 and U+02BC
+- double quotes: U+0022, U+201C and U+201D
+- hyphens and dashes: U+002D, U+2010 to U+2014, and U+2212
+
+Any other difference makes two names, so both holders are paid, or the cost isn't deducted. "OBrien"
+differs from "O'Brien", and "Ines" from "Inés". Look-alike letters of different alphabets differ
+too, such as a Latin and a Cyrillic A. Names are printed as they were entered.
+
+A program or an agreement has to spell a title exactly.
+
 ## The library
 
 Add this folder to your project with `stet add DIR local/royalties`. [royalties.stet](royalties.stet)
@@ -87,8 +103,8 @@ says so, and that function is only tested.
 
 ## What's only tested
 
-- That `names.key` ignores case, spacing, invisible characters and how an accent was typed, and
-  tells other spellings apart.
+- That `names.key` ignores case, spacing, invisible characters and how an accent, an apostrophe, a
+  double quote or a hyphen was typed, and tells other spellings apart.
 - That the order of evenings, holders and agreements changes nobody's share.
 - That the command and royalties.stet pass a run to `invoice.calculate`, and its invoice back.
 - Reading JSON and running times. That includes refusing an unknown field, a field or a title that's

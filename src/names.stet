@@ -1,5 +1,5 @@
 // When two names are the same. Names are often pasted from contracts, with characters that don't
-// show on an invoice, so only what a reader can see tells them apart.
+// show on an invoice, or with punctuation that isn't on a keyboard. Neither tells them apart.
 import unicode
 
 pub fn is_blank(name: Str) -> Bool {
@@ -7,14 +7,27 @@ pub fn is_blank(name: Str) -> Bool {
 }
 
 // Two names have the same key if they differ only in case, spacing, invisible characters or how an
-// accent was typed.
+// accent, an apostrophe, a double quote or a hyphen was typed.
 pub fn key(name: Str) -> Text {
   var visible = ""
+  visible.reserve(name.size)
   for c in name.chars {
     if not unicode.is_default_ignorable(c) { visible.push_char(c) }
   }
 
-  // I is the capital of ı in Turkish, and İ of i, so all four have to count as one letter.
-  folded = unicode.nfd(unicode.name_key(visible)).replace("ı", "i").replace("i\u{307}", "i")
-  unicode.words(folded).join(" ")
+  // Case is folded first, since that turns ŉ into an apostrophe and an n.
+  var folded = ""
+  folded.reserve(name.size)
+  for c in unicode.nfd(unicode.name_key(visible)).chars {
+    match c {
+      '\u{2018}' | '\u{2019}' | '\u{2bc}' => folded.push('\'')
+      '\u{201c}' | '\u{201d}' => folded.push('"')
+      '\u{2010}'..='\u{2014}' | '\u{2212}' => folded.push('-')
+      'ı' => folded.push('i')  // In Turkish, its capital is I.
+      else => folded.push_char(c)
+    }
+  }
+
+  // İ, the Turkish capital of i, has become an i and a dot.
+  unicode.words(folded.replace("i\u{307}", "i")).join(" ")
 }
