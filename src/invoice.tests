@@ -138,3 +138,9 @@ test "an evening that's entered again with a dash for its hyphen isn't billed tw
   run.evenings = [Evening { ..night, label: "2-4 pm" }, Evening { ..night, label: "2\u{2013}4 pm" }]
   expect calculate(run) fails Problem.repeated_evening(march(5))
 }
+
+test "a guarantee needs no percent, and one of 0 waives the royalty" {
+  least: Money = each(75.00, 0.00)
+  terms = Agreement { work: "Dawn Passage", role: :composer, guarantee: :per_run(least) }
+  expect calculate(Run { ..premiere([]), holders: [holder("Ann", terms)] }).holders[0].due == least
+}

@@ -99,3 +99,24 @@ test "the command gives the library's invoice for any run" (plan: Plan) with sce
     expect json.decode_strict<invoice.Invoice>(run_command("--json", input: input).stdout) == bill
   })
 }
+
+test "an agreement with no terms is refused, though its work is on no program" with scenarios {
+  terms = each("", `, "percent": 0`, `, "guarantee": null`, `, "percent": 0, "guarantee": null`)
+  input = """
+    \{
+      "company": "Harbor Ballet", "currency": "USD",
+      "works": \{ "Dawn Passage": "30:00", "Ember": "10:00" },
+      "evenings": [\{ "date": "2027-03-05", "program": ["Dawn Passage"], "receipts": 1000 }],
+      "holders": [\{ "name": "Ann", "agreements": [
+        \{ "work": "Dawn Passage", "role": "composer", "percent": 10 },
+        \{ "work": "Ember", "role": "notator"{terms} }
+      ] }]
+    }
+    """
+
+  expect_refused(
+    input,
+    `"Ann" has an agreement as notator of "Ember" with no percent above 0 and `
+      + "no guarantee; if the royalty is waived, give it a guarantee of 0",
+  )
+}
