@@ -67,6 +67,13 @@ pub fn calculate(run: Run) -> Invoice {
     }
   }
 
+  // Nobody goes unpaid because an agreement's terms were left out.
+  claim if succeeds {
+    every holder in run.holders {
+      not holder.agreements.any(each => each.percent == 0 and each.guarantee is none)
+    }
+  }
+
   validation.validate(run)
   evenings = settle_evenings(run)
 
