@@ -20,8 +20,6 @@ SPEC.md leaves these open. Each has the answer that the program gives today.
 8. **May a work's holders together get more than their percents come to?** Yes, by up to half a cent
    for each agreement on each evening. Two holders with 50% of 1,000.01 get 500.01 each. The
    percentages could instead be divided to the cent, as an evening is.
-9. **Is an agreement with no percent and no guarantee a mistake?** It's accepted, and printed as 0%.
-   `"guarantee": null` counts as no guarantee. Refusing these would catch terms that were left out.
 
 ## Rules that must always hold
 1. An evening's receipts, less only the permitted costs, are divided among its works to the cent, by
@@ -35,6 +33,8 @@ SPEC.md leaves these open. Each has the answer that the program gives today.
    title.
 7. Which apostrophe, quote or hyphen was typed never gets anyone paid twice, or leaves a permitted
    cost undeducted. README.md lists the marks.
+8. No invoice is made for a run in which an agreement has neither a percent above 0 nor a guarantee.
+9. A run with none of the mistakes that README.md names is refused only if an amount is too large.
 
 ## Other rules
 - When an evening doesn't divide evenly, the odd cents go to the works that lost most by rounding

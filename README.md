@@ -28,7 +28,11 @@ brackets here can be left out, and any other is refused.
 | agreement | `work`, `role`: `choreographer`, `composer` or `notator`, [`percent`], [`guarantee`]: `{"per_evening": 150}` or `{"per_run": 2000}` |
 | fee | `kind`: `score_rental` or `coaching`, `description`, `rate`, [`quantity`] |
 
-A work that owes no royalty is listed in `works`, and has no agreement.
+A work that owes no royalty is listed in `works`, and has no agreement. A holder may have only fees.
+
+An agreement needs a percent above 0 or a guarantee, even if its work wasn't performed, or the run
+is refused. `"guarantee": null` means no guarantee. To record a waived royalty, leave out the
+percent and state a guarantee of 0, as in `"guarantee": {"per_run": 0}`.
 
 ## When two names are the same
 
@@ -90,8 +94,8 @@ For every invoice that `invoice.calculate` returns:
 - A holder's advance is deducted once, from royalties only, and never by more than they come to.
 - A holder's share is royalties, less the advance, plus fees, and the total is the sum of the shares.
   Percentages and fees are rounded to the nearest cent, with a half going up.
-- The run had no repeated work, evening, holder or agreement, no unlisted title, and no work whose
-  percents add up to over 100.
+- The run had no repeated work, evening, holder or agreement, no unlisted title, no work whose
+  percents add up to over 100, and no agreement with neither a percent above 0 nor a guarantee.
 
 A run with none of those mistakes is refused only as too large, and only if one of these really is
 above 92,233,720,368,547,758.07: an evening's permitted costs, a holder's royalties before the

@@ -33,8 +33,11 @@ type Spelling = Int where 0 <= it <= 2
 data TypedKind { kind: Kind, spelling: Spelling }
 data Expense { typed: TypedKind, cents: Cents }
 data Night { opener: Work, rest: List<Work>, receipts: Receipts, expenses: List<Expense> }
-data Terms { millionths: Millionths, least: Cents?, is_per_run: Bool }
 data Bill { person: Person, rate: Cents, hundredths: u16 }
+
+// An agreement with neither a percent nor a guarantee is refused, so it has no invoice to model.
+data Terms { millionths: Millionths, least: Cents?, is_per_run: Bool }
+  where millionths > 0 or least is not none
 
 pub data Plan {
   seconds: [Seconds; 3],

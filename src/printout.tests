@@ -211,7 +211,7 @@ fn lines_with(field: Field, name: Name) -> List<Text> {
     advance: 900,
     agreements: [
       Agreement { work: title, role: :notator, percent: 5, guarantee: :per_evening(70) },
-      Agreement { work: "Gale", role: :notator },
+      Agreement { work: "Gale", role: :notator, percent: 5 },
     ],
     fees: [Fee { kind: :coaching, description: entered[Int(Field.description)], rate: 85 }],
   }

@@ -7,6 +7,7 @@ pub type Problem =
   | repeated_evening(date: time.Date)
   | repeated_holder(name: Text)
   | repeated_agreement(holder: Text, work: Text, role: Role)
+  | agreement_without_terms(holder: Text, work: Text, role: Role)
   | unknown_work_in_program(date: time.Date, work: Text)
   | unknown_work_in_agreement(holder: Text, work: Text)
   | over_100_percent(work: Text)
@@ -20,6 +21,9 @@ pub Problem is Shown {
       :repeated_holder(name) => "the holder \"{name}\" is listed twice"
       :repeated_agreement(holder, work, role) =>
         "\"{holder}\" has two agreements as {role.name} of \"{work}\""
+      :agreement_without_terms(holder, work, role) =>
+        "\"{holder}\" has an agreement as {role.name} of \"{work}\" with no percent above 0 and "
+          + "no guarantee; if the royalty is waived, give it a guarantee of 0"
       :unknown_work_in_program(date, work) =>
         "the program for {date} has \"{work}\", which isn't listed in works"
       :unknown_work_in_agreement(holder, work) =>

@@ -2,7 +2,7 @@
 import ./money
 import ./names
 import ./problem { Problem }
-import ./run { Holder, Run }
+import ./run { Agreement, Holder, Run }
 
 // Whether no two items have the same key.
 pub spec fn are_distinct<T: Exact, K: Exact + Equal>(items: [T], key: fn(T) -> K) -> Bool {
@@ -14,6 +14,9 @@ pub spec fn are_distinct<T: Exact, K: Exact + Equal>(items: [T], key: fn(T) -> K
 pub spec fn has_valid_agreements(holder: Holder, run: Run) -> Bool {
   are_distinct(holder.agreements, agreement => (agreement.work, agreement.role))
     and every agreement in holder.agreements { run.works.has(agreement.work) }
+    and every agreement in holder.agreements {
+      agreement.percent > 0 or agreement.guarantee is not none
+    }
 }
 
 // How much of a work's share its agreements promise between them.
@@ -74,6 +77,15 @@ fn validate_agreements(holder: Holder, run: Run) {
     agreement = holder.agreements[at]
     fail Problem.repeated_agreement(holder.name, agreement.work, agreement.role)
   }
+
+  if holder.agreements.first_where(each => lacks_terms(each)) is some(agreement) {
+    fail Problem.agreement_without_terms(holder.name, agreement.work, agreement.role)
+  }
+}
+
+// A guarantee of 0 counts, since that's how the archive records a waived royalty.
+fn lacks_terms(agreement: Agreement) -> Bool {
+  agreement.percent == 0 and agreement.guarantee is none
 }
 
 fn is_overpromised(work: Text, run: Run) -> Bool {

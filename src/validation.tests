@@ -1,11 +1,15 @@
-import ./run { Agreement, Evening, Name, Role }
+import ./money { Percent }
+import ./run { Evening, Guarantee, Name, Role }
 import ./running_time { RunningTime }
 import ./samples { evening, march, season }
 
 fn labeled(label: Name?) -> Evening { Evening { ..evening(1, ["Dawn"], 100), label } }
 
 fn ines(roles: [(Name, Role)]) -> Holder {
-  Holder { name: "Ines", agreements: roles.map(((work, role)) => Agreement { work, role }) }
+  Holder {
+    name: "Ines",
+    agreements: roles.map(((work, role)) => Agreement { work, role, percent: 5 }),
+  }
 }
 
 test "an evening can't be entered twice, but a date can have two performances" {
@@ -63,4 +67,23 @@ test "a work's holders can be promised all of its share between them, but no mor
 
   second.agreements[0].percent = 40.0001
   expect validate(season([], [first, second])) fails Problem.over_100_percent("Dawn")
+}
+
+test "an agreement needs a percent above 0 or a guarantee, wherever it's entered" {
+  percent: Percent = each(0.0000, 0.0001)
+  guarantee: Guarantee? = each(none, Guarantee.per_evening(0), Guarantee.per_run(0))
+  first = ines([("Dawn", :composer), ("Gale", :notator)])
+  var run = season([labeled(none)], [first, Holder { ..first, name: "Omar" }])
+
+  edit holder = run.holders[each(0..2)]
+  at = each(0..2)
+  terms = Agreement { ..holder.agreements[at], percent, guarantee }
+  holder.agreements[at] = terms
+  refusal = Problem.agreement_without_terms(holder.name, terms.work, terms.role)
+
+  if percent > 0 or guarantee is not none {
+    expect validate(run) succeeds
+  } else {
+    expect validate(run) fails refusal
+  }
 }

@@ -31,6 +31,10 @@ test "a caller gets an invoice, and can print it" {
 
 test "a caller can tell why a run was refused" {
   expect royalties.calculate(run_of("Dusk")) fails Problem.unknown_work_in_program(_, "Dusk")
+
+  var run = run_of("Dawn")
+  run.holders[0].agreements = [Agreement { work: "Dawn", role: :composer }]
+  expect royalties.calculate(run) fails Problem.agreement_without_terms("Ines Varga", "Dawn", :composer)
 }
 END
 stet test src/caller.stet
