@@ -1,6 +1,7 @@
 // These tests run the real main on a simulated machine.
 import server/scenarios { CommandResult, run_command, start_command }
 import ./model { Plan }
+import ./samples { premiere }
 
 const spring: Str = embed "../examples/spring.json"
 const spring_invoice: Str = embed "../examples/spring.txt"
@@ -118,5 +119,27 @@ test "an agreement with no terms is refused, though its work is on no program" w
     input,
     `"Ann" has an agreement as notator of "Ember" with no percent above 0 and `
       + "no guarantee; if the royalty is waived, give it a guarantee of 0",
+  )
+}
+
+const copy_hint = `; it's typed differently there, as "Dawn Passage", so copy that title`
+
+test "a program's title that only looks listed is refused with the listed one" with scenarios {
+  (title, hint) = each(("Dawn\u{a0}Passage", copy_hint), ("Dusk", ""))
+  var run = premiere(["Ann"])
+  run.evenings[0].program = [title]
+  expect_refused(
+    json.encode(run),
+    "the program for 2027-03-05 has \"{title}\", which isn't listed in works{hint}",
+  )
+}
+
+test "an agreement's title that only looks listed is refused with the listed one" with scenarios {
+  (title, hint) = each(("dawn passage", copy_hint), ("Dusk", ""))
+  var run = premiere(["Ann"])
+  run.holders[0].agreements[0].work = title
+  expect_refused(
+    json.encode(run),
+    "\"Ann\" has an agreement for \"{title}\", which isn't listed in works{hint}",
   )
 }
