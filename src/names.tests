@@ -2,7 +2,7 @@
 // same name is worked out from the table's cases, and never from the text.
 import ./invoice
 import ./problem { Problem }
-import ./run { Cost, Evening, Holder, Name, Run }
+import ./run { Agreement, Cost, Evening, Holder, Name, Run }
 import ./running_time { RunningTime }
 import ./samples { evening, march, season }
 
@@ -54,6 +54,23 @@ fn is_refused(run: Run, expected: Problem) -> Bool {
   false
 }
 
+fn refusal(run: Run) -> Text {
+  _ = invoice.calculate(run) catch Problem(problem) { return "{problem}" }
+  panic("the run was accepted")
+}
+
+// A title has to be spelled exactly, but its refusal gives the listed one if the two are the same.
+fn expect_unlisted(listed: Name, title: Name, are_same: Bool) {
+  works = Map.of(["Dawn", listed, "Gale"], work => (work, RunningTime { seconds: 60 }))
+  ann = Holder { name: "Ann", agreements: [Agreement { work: title, role: :notator, percent: 5 }] }
+  hint = "; it's typed differently there, as \"{listed}\", so copy that title"
+  reason = "\"{title}\", which isn't listed in works" + if are_same { hint } else { "" }
+
+  expect refusal(Run { ..season([evening(1, [listed, title], 1000)]), works })
+    == "the program for 2027-03-01 has {reason}"
+  expect refusal(Run { ..season([], [ann]), works }) == "\"Ann\" has an agreement for {reason}"
+}
+
 fn expect_same(first: Name, second: Name, are_same: Bool) {
   holders: List<Holder> = [Holder { name: first }, Holder { name: second }]
   expect is_refused(season([], holders), :repeated_holder(second)) == are_same
@@ -66,6 +83,7 @@ fn expect_same(first: Name, second: Name, are_same: Bool) {
   if first != second {
     works = Map.of([first, second], title => (title, RunningTime { seconds: 60 }))
     expect is_refused(Run { ..season([]), works }, :repeated_work(second)) == are_same
+    expect_unlisted(first, second, are_same)
   }
 
   costs: List<Cost> = [Cost { kind: second, amount: 100 }]
