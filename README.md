@@ -48,13 +48,15 @@ Any other difference makes two names, so both holders are paid, or the cost isn'
 differs from "O'Brien", and "Ines" from "Inés". Look-alike letters of different alphabets differ
 too, such as a Latin and a Cyrillic A. Names are printed as they were entered.
 
-A program or an agreement has to spell a title exactly.
+A program or an agreement has to spell a title exactly. If its title would count as a repeat of a
+listed one, the refusal gives the listed title and says that it's typed differently.
 
 ## The library
 
 Add this folder to your project with `stet add DIR local/royalties`. [royalties.stet](royalties.stet)
 lists what you can use. Build a `Run` (src/run.stet has its fields) and pass it to `calculate`. That
-does no input or output, and fails with a `Problem` or `TooLarge`. `render` lays out the result.
+does no input or output, and fails with `TooLarge` or a `Problem`, which has a case for each mistake
+(src/problem.stet). `render` lays out the result.
 
 ```stet
 import time

@@ -125,14 +125,18 @@ fn divide(net: Money, evening: Evening, run: Run) -> List<Share> {
   }
 
   program = evening.program
-  times = program.map(title => {
-    run.works.get(title) else fail Problem.unknown_work_in_program(evening.date, title)
-  })
-
+  times = program.map(title => run.works.get(title) else fail unlisted(title, evening, run))
   amounts = apportion.by_time(net, times.map(time => time.seconds))
   List.filled_by(program.size, i => Share {
     work: program[i],
     running_time: times[i],
     amount: amounts[i],
   })
+}
+
+fn unlisted(title: Name, evening: Evening, run: Run) -> Problem {
+  match run.title_like(title) {
+    some(listed) => :mistyped_work_in_program(evening.date, title, listed)
+    none => :unknown_work_in_program(evening.date, title)
+  }
 }

@@ -16,6 +16,12 @@ pub data Run is Json {
   holders: List<Holder>,
 }
 
+// The listed title that this one would count as a repeat of.
+pub fn Run.title_like(self, title: Str) -> Name? {
+  key = names.key(title)
+  @works.keys().first_where(listed => names.key(listed) == key)
+}
+
 pub data Evening {
   date: time.Date,
   label: Name? = none,  // Tells apart two performances on one date, such as "matinee".

@@ -70,6 +70,10 @@ fn validate_agreements(holder: Holder, run: Run) {
   claim succeeds == has_valid_agreements(holder, run)
 
   if holder.agreements.first_where(each => not run.works.has(each.work)) is some(agreement) {
+    if run.title_like(agreement.work) is some(listed) {
+      fail Problem.mistyped_work_in_agreement(holder.name, agreement.work, listed)
+    }
+
     fail Problem.unknown_work_in_agreement(holder.name, agreement.work)
   }
 

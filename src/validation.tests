@@ -43,9 +43,12 @@ test "an agreement can't be entered twice, but a holder can have two roles in a 
 }
 
 test "an agreement with a misspelled title is refused, so that it doesn't go unpaid" {
-  expect validate(season([], [ines([("dawn", :notator)])])) fails Problem.unknown_work_in_agreement(
+  expect validate(
+    season([], [ines([("dawn", :notator)])])
+  ) fails Problem.mistyped_work_in_agreement("Ines", "dawn", "Dawn")
+  expect validate(season([], [ines([("Down", :notator)])])) fails Problem.unknown_work_in_agreement(
     "Ines",
-    "dawn",
+    "Down",
   )
 }
 
