@@ -1,25 +1,9 @@
 # Notes
 
 ## Open questions
-SPEC.md leaves these open. Each has the answer that the program gives today.
-
-1. **Is a guarantee for each evening, or for the whole run?** The agreement has to say which. One
-   that's `per_evening` is compared evening by evening, so a full house doesn't offset an empty one.
-   One that's `per_run` is compared once, with the run's total.
-2. **Is a holder's guarantee pooled across works?** No. Each agreement covers one work and is
-   compared by itself. The advance is pooled: it comes off all of that holder's royalties together.
-3. **Is a run's guarantee owed if the work was never performed?** No, since a work earns only when
-   it's performed. Score rental and coaching fees are still owed.
-4. **What if an advance is more than the royalties?** Nothing is refunded, and it doesn't come off
-   fees or anyone else's share. The invoice shows what's left of it.
-5. **What if an evening's permitted costs are more than its receipts?** Its works divide nothing,
-   guarantees still apply, and the loss isn't carried to another evening.
-6. **Do all currencies have cents?** The program assumes so. A run has one currency, which is only
-   a label, and every amount has two decimal places. So 10% of 1,005 yen is billed as 100.50, and
-   dinars with three places are refused.
-8. **May a work's holders together get more than their percents come to?** Yes, by up to half a cent
-   for each agreement on each evening. Two holders with 50% of 1,000.01 get 500.01 each. The
-   percentages could instead be divided to the cent, as an evening is.
+1. **Should more marks join the groups in README.md?** Only those that the owner listed count as
+   one. So "O´Brien" with an acute accent (U+00B4) is paid beside "O'Brien", and a backtick, a low
+   quote (U+201E) or a horizontal bar (U+2015) also makes a different name.
 
 ## Rules that must always hold
 1. An evening's receipts, less only the permitted costs, are divided among its works to the cent, by
@@ -37,9 +21,22 @@ SPEC.md leaves these open. Each has the answer that the program gives today.
 9. A run with none of the mistakes that README.md names is refused only if an amount is too large.
 
 ## Other rules
+- A `per_evening` guarantee is compared evening by evening, so a full house doesn't offset an empty
+  one. A `per_run` guarantee is compared once, with the run's total. An agreement has to say which.
+- Each agreement covers one work and is compared by itself, so guarantees aren't pooled. An advance
+  is: it comes off all of that holder's royalties together.
+- No guarantee is owed for a work that was never performed. Score rental and coaching fees still are.
+- An advance above the royalties isn't refunded, and doesn't come off fees or anyone else's share.
+  The invoice shows what's left of it.
+- If an evening's permitted costs are more than its receipts, its works divide nothing, guarantees
+  still apply, and the loss isn't carried to another evening.
 - When an evening doesn't divide evenly, the odd cents go to the works that lost most by rounding
   down, and in a tie to the earlier one on the program.
 - A percentage is rounded to the cent on each evening, and a fee on each line. Half a cent goes up.
+- Each agreement is rounded by itself, so that a holder can check their own line without knowing the
+  others' terms. A work's holders may thus get more between them than their percents come to, by up
+  to half a cent for each agreement on each evening: two with 50% of 1,000.01 get 500.01 each.
+  Percents that add up to over 100 on a work are still refused.
 - A percent is from 0 to 100, with up to four decimal places. An amount or a quantity has up to two,
   and can't be negative. Nothing is rounded on the way in.
 - An amount or a total above 92,233,720,368,547,758.07 is refused. That includes a holder's

@@ -5,7 +5,7 @@ that drives it. It takes the permitted costs off each evening's receipts, divide
 works by running time, pays each agreement the greater of its percentage and its guarantee, deducts
 advances, adds fees, and returns an invoice with each rights holder's share.
 
-[NOTES.md](NOTES.md) has the questions that the spec left open, and the rules for rounding.
+[NOTES.md](NOTES.md) has the rules for guarantees, advances and rounding, and any open question.
 
 ## The command
 
@@ -27,6 +27,9 @@ brackets here can be left out, and any other is refused.
 | holder | `name`, [`advance`], [`agreements`], [`fees`] |
 | agreement | `work`, `role`: `choreographer`, `composer` or `notator`, [`percent`], [`guarantee`]: `{"per_evening": 150}` or `{"per_run": 2000}` |
 | fee | `kind`: `score_rental` or `coaching`, `description`, `rate`, [`quantity`] |
+
+A run has one currency, which is only a label, and every currency is billed to two decimal places.
+So 10% of 1,005 yen is billed as 100.50, and an amount in dinars with three places is refused.
 
 A work that owes no royalty is listed in `works`, and has no agreement. A holder may have only fees.
 

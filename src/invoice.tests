@@ -144,3 +144,16 @@ test "a guarantee needs no percent, and one of 0 waives the royalty" {
   terms = Agreement { work: "Dawn Passage", role: :composer, guarantee: :per_run(least) }
   expect calculate(Run { ..premiere([]), holders: [holder("Ann", terms)] }).holders[0].due == least
 }
+
+test "each holder's percentage is rounded by itself" {
+  var run = premiere(["Ann", "Omar"])
+  run.evenings[0].receipts = 1000.01
+  for edit composer in run.holders { composer.agreements[0].percent = 50 }
+  expect calculate(run).holders.map(each => each.due) == [500.01, 500.01]
+}
+
+test "a currency that has no cents is billed to two places too" {
+  var run = Run { ..premiere(["Ann"]), currency: "JPY" }
+  run.evenings[0].receipts = 1005
+  expect calculate(run).total == 100.50
+}
