@@ -18,7 +18,8 @@
 7. Which apostrophe, quote or hyphen was typed never gets anyone paid twice, or leaves a permitted
    cost undeducted. README.md lists the marks.
 8. No invoice is made for a run in which an agreement has neither a percent above 0 nor a guarantee.
-9. A run with none of the mistakes that README.md names is refused only if an amount is too large.
+9. A run with none of the mistakes that are named here or in README.md is refused only if an amount
+   is too large.
 
 ## Other rules
 - A `per_evening` guarantee is compared evening by evening, so a full house doesn't offset an empty

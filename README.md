@@ -118,7 +118,7 @@ says so, and that function is only tested.
 - That the command and royalties.stet pass a run to `invoice.calculate`, and its invoice back.
 - Reading JSON and running times. That includes refusing an unknown field, a field or a title that's
   given twice, and a guarantee with both `per_evening` and `per_run`.
-- Which mistake a refusal names, the error messages and the exit codes.
+- Which mistake a refusal names, which listed title it gives, the error messages and the exit codes.
 - The printed and JSON invoices. The printed box office, royalties, advances, fees and totals are
   checked on generated runs. The layout is checked on one example.
 
