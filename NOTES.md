@@ -1,18 +1,18 @@
 # Notes
 
 ## Open questions
-1. **Should more marks join the groups in README.md?** Only those that the owner listed count as
-   one. So "O´Brien" with an acute accent (U+00B4) is paid beside "O'Brien", and a backtick, a low
-   quote (U+201E) or a horizontal bar (U+2015) also makes a different name.
+None.
 
 ## Rules that must always hold
 1. An evening's receipts, less only the permitted costs, are divided among its works to the cent, by
    running time. A work that owes no royalty takes its share too.
 2. A work earns royalties only on evenings when it was performed.
 3. An agreement pays the greater of its percentage and its guarantee: never less, and never both.
+   Only a guarantee for the run waits, and only until the final invoice.
 4. An advance is deducted once, and never leaves a holder owing money.
-5. The invoice's total is exactly its holders' shares, and each share is royalties, less the
-   advance, plus fees.
+5. The invoice's total is exactly what its holders are due. Each is due their share (royalties, less
+   the advance, plus fees) less what was billed before, and never below zero. Credits have their own
+   total, and never reduce the total due or another holder's share.
 6. Nobody is billed twice for an evening or an agreement, and nobody goes unpaid over a misspelled
    title.
 7. Which apostrophe, quote or hyphen was typed never gets anyone paid twice, or leaves a permitted
@@ -20,6 +20,11 @@
 8. No invoice is made for a run in which an agreement has neither a percent above 0 nor a guarantee.
 9. A run with none of the mistakes that are named here or in README.md is refused only if an amount
    is too large.
+10. After a final invoice, each holder's bills less their credits come to exactly what a single
+    invoice for the run would give them, however it was staged or corrected.
+11. Nothing is billed twice: invoicing again under a new number, with the last record added and
+    nothing else changed, bills and credits nothing.
+12. Nobody is credited more than was billed for them, or both billed and credited on one invoice.
 
 ## Other rules
 - A `per_evening` guarantee is compared evening by evening, so a full house doesn't offset an empty
@@ -41,7 +46,8 @@
 - A percent is from 0 to 100, with up to four decimal places. An amount or a quantity has up to two,
   and can't be negative. Nothing is rounded on the way in.
 - An amount or a total above 92,233,720,368,547,758.07 is refused. That includes a holder's
-  royalties before the advance comes off.
+  royalties before the advance comes off, what they're owed to date, the sum of their earlier bills,
+  and the total credit. It also includes the permitted costs of an evening after `through`.
 - A cost whose kind isn't permitted isn't deducted, and is shown on the invoice as such.
 - A name with nothing in it to see is refused as blank.
 - A field that's given twice is refused, and so is a guarantee with both `per_evening` and `per_run`.
@@ -51,3 +57,8 @@
 - A work that's on a program twice takes two shares, and earns that evening's guarantee once.
 - A holder can have one agreement for each role in a work. Two fees that are alike are both charged.
 - The invoice keeps evenings and holders in the order in which they were entered.
+- An empty `earlier_invoices` is the same as none, so it needs no `invoice`.
+- A record may leave out a holder, who then had nothing billed or credited on it.
+- Records have no order, so a holder's credits are compared with their bills only in total, and the
+  records' dates only with this invoice's. A record may both bill and credit one holder.
+- An invoice's own record spells each name as the run does.
