@@ -28,6 +28,7 @@ pub type Role = entered.Role
 pub type Guarantee = entered.Guarantee
 pub type Fee = entered.Fee
 pub type FeeKind = entered.FeeKind
+pub type Stage = entered.Stage
 pub type Name = entered.Name
 pub type RunningTime = running_time.RunningTime
 pub type Seconds = running_time.Seconds

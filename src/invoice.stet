@@ -2,7 +2,7 @@
 import json { Json }
 import ./box_office { Settlement }
 import ./money { Money }
-import ./run { Name, Run }
+import ./run { Evening, Name, Run }
 import ./statement { Statement }
 import ./validation
 
@@ -14,14 +14,20 @@ pub data Invoice is Json {
   total: Money,
 }
 
+// The evenings that the invoice is for.
+pub spec fn covered(run: Run) -> [Evening] {
+  run.evenings.filter(evening => not (run.through() is some(last) and evening.date > last))
+}
+
 pub spec fn costs_fit(run: Run) -> Bool {
   every evening in run.evenings { money.fits(box_office.permitted_cents(evening, run)) }
 }
 
 // Whether each holder's royalties fit, and the invoice's total does too.
 pub spec fn payments_fit(run: Run, evenings: [Settlement]) -> Bool {
-  every holder in run.holders { money.fits(statement.cents_earned(holder, evenings)) }
-    and money.fits(run.holders.sum(holder => statement.cents_due(holder, evenings)))
+  every holder in run.holders {
+    money.fits(statement.cents_earned(holder, evenings, run.is_final()))
+  } and money.fits(run.holders.sum(holder => statement.cents_due(holder, evenings, run.is_final())))
 }
 
 // Fails with a problem.Problem if the run has a mistake in it, or with money.TooLarge.
@@ -42,14 +48,14 @@ pub fn calculate(run: Run) -> Invoice {
   }
 
   claim if succeeds {
-    result.evenings.size == run.evenings.size and every i in 0..run.evenings.size {
-      box_office.is_settled(result.evenings[i], run.evenings[i], run)
+    result.evenings.size == covered(run).size and every i in 0..covered(run).size {
+      box_office.is_settled(result.evenings[i], covered(run)[i], run)
     }
   }
 
   claim if succeeds {
     result.holders.size == run.holders.size and every i in 0..run.holders.size {
-      statement.is_statement(result.holders[i], run.holders[i], result.evenings)
+      statement.is_statement(result.holders[i], run.holders[i], result.evenings, run.is_final())
     }
   }
 
@@ -78,8 +84,10 @@ pub fn calculate(run: Run) -> Invoice {
   evenings = settle_evenings(run)
 
   // If one holder's share is too large, so is the total.
-  spec all_due = run.holders.sum(holder => statement.cents_due(holder, evenings))
-  prove every holder in run.holders { 0 <= statement.cents_due(holder, evenings) <= all_due }
+  spec all_due = run.holders.sum(holder => statement.cents_due(holder, evenings, run.is_final()))
+  prove every holder in run.holders {
+    0 <= statement.cents_due(holder, evenings, run.is_final()) <= all_due
+  }
 
   prove every settlement in evenings {
     every share in settlement.shares {
@@ -87,7 +95,7 @@ pub fn calculate(run: Run) -> Invoice {
     }
   }
 
-  holders = run.holders.map(holder => statement.draw_up(holder, evenings))
+  holders = run.holders.map(holder => statement.draw_up(holder, evenings, run.is_final()))
   prove holders.sum(holder => holder.due.units) == all_due
   total = money.total(holders.map(holder => holder.due))
   Invoice { company: run.company, currency: run.currency, evenings, holders, total }
@@ -99,9 +107,12 @@ fn settle_evenings(run: Run) -> List<Settlement> {
   claim if has_known_works { succeeds or fails money.TooLarge {} }
   claim if fails money.TooLarge {} { not costs_fit(run) }
   claim if succeeds {
-    result.size == run.evenings.size
-      and every i in 0..run.evenings.size { box_office.is_settled(result[i], run.evenings[i], run) }
+    result.size == covered(run).size
+      and every i in 0..covered(run).size { box_office.is_settled(result[i], covered(run)[i], run) }
   }
 
-  run.evenings.map(evening => box_office.settle(evening, run))
+  // Later evenings are settled too, since that's what finds their mistakes.
+  var settlements = run.evenings.map(evening => box_office.settle(evening, run))
+  if run.through() is some(last) { settlements.retain(settlement => settlement.date <= last) }
+  settlements
 }

@@ -17,7 +17,7 @@ pub data Royalty {
   agreement: Agreement,
   evenings: List<Earning>,
   percentage: Money,  // The total of the evenings' percentages.
-  earned: Money,      // That total, once it has been raised to meet the guarantee.
+  earned: Money,      // That total, once it has been raised to meet any guarantee that applies.
 }
 
 fn was_performed(work: Str, settlement: Settlement) -> Bool {
@@ -38,7 +38,12 @@ pub spec fn is_earning(earning: Earning, agreement: Agreement, settlement: Settl
     }
 }
 
-pub spec fn is_royalty(royalty: Royalty, agreement: Agreement, settlements: [Settlement]) -> Bool {
+pub spec fn is_royalty(
+  royalty: Royalty,
+  agreement: Agreement,
+  settlements: [Settlement],
+  is_final: Bool,
+) -> Bool {
   performed =
     settlements.filter(settlement => settlement.shares.any(share => share.work == agreement.work))
   percentage = royalty.evenings.sum(earning => earning.percentage.units)
@@ -50,7 +55,11 @@ pub spec fn is_royalty(royalty: Royalty, agreement: Agreement, settlements: [Set
     and royalty.earned.units == match agreement.guarantee {
       none => percentage
       some(:per_evening(_)) => royalty.evenings.sum(earning => earning.earned.units)
-      some(:per_run(least)) => if performed.size == 0 { 0 } else { max(percentage, least.units) }
+      some(:per_run(least)) => if is_final and performed.size > 0 {
+        max(percentage, least.units)
+      } else {
+        percentage
+      }
     }
 }
 
@@ -63,7 +72,7 @@ spec fn percentage_cents(agreement: Agreement, settlement: Settlement) -> Int {
 }
 
 // What an agreement earns, with no limit on its size.
-pub spec fn cents_earned(agreement: Agreement, settlements: [Settlement]) -> Int {
+pub spec fn cents_earned(agreement: Agreement, settlements: [Settlement], is_final: Bool) -> Int {
   claim result >= 0
 
   performed =
@@ -74,15 +83,23 @@ pub spec fn cents_earned(agreement: Agreement, settlements: [Settlement]) -> Int
     none => percentage
     some(:per_evening(least)) =>
       performed.sum(settlement => max(percentage_cents(agreement, settlement), least.units))
-    some(:per_run(least)) => if performed.size == 0 { 0 } else { max(percentage, least.units) }
+    some(:per_run(least)) => if is_final and performed.size > 0 {
+      max(percentage, least.units)
+    } else {
+      percentage
+    }
   }
 }
 
-pub fn earn(agreement: Agreement, settlements: [Settlement]) -> Royalty {
-  claim if succeeds { is_royalty(result, agreement, settlements) }
-  claim if succeeds { result.earned.units == cents_earned(agreement, settlements) }
+// A guarantee for the run waits for the final invoice.
+pub fn earn(agreement: Agreement, settlements: [Settlement], is_final: Bool) -> Royalty {
+  claim if succeeds { is_royalty(result, agreement, settlements, is_final) }
+  claim if succeeds {
+    result.earned.units == cents_earned(agreement, settlements, is_final)
+  }
+
   claim if settlements.all(settlement => box_office.shares_fit(settlement)) {
-    succeeds == money.fits(cents_earned(agreement, settlements))
+    succeeds == money.fits(cents_earned(agreement, settlements, is_final))
   }
 
   // The company pays nothing for a work that it never danced.
@@ -97,7 +114,7 @@ pub fn earn(agreement: Agreement, settlements: [Settlement]) -> Royalty {
   }
 
   claim if succeeds and agreement.guarantee is some(:per_run(least)) and evenings_danced > 0 {
-    result.earned >= least
+    if is_final { result.earned >= least } else { result.earned == result.percentage }
   }
 
   performed = settlements.filter(settlement => was_performed(agreement.work, settlement))
@@ -114,11 +131,12 @@ pub fn earn(agreement: Agreement, settlements: [Settlement]) -> Royalty {
     == performed.sum(settlement => max(percentage_cents(agreement, settlement), each_evening))
   proof sum_le(evenings, earning => earning.percentage.units, earning => earning.earned.units)
 
-  prove evenings.sum(earning => earning.earned.units) <= cents_earned(agreement, settlements)
+  prove evenings.sum(earning => earning.earned.units)
+    <= cents_earned(agreement, settlements, is_final)
 
   percentage = money.total(evenings.map(earning => earning.percentage))
   var earned = money.total(evenings.map(earning => earning.earned))
-  if agreement.guarantee is some(:per_run(least)) and not evenings.is_empty() {
+  if is_final and agreement.guarantee is some(:per_run(least)) and not evenings.is_empty() {
     earned = max(earned, least)
   }
 

@@ -12,7 +12,7 @@ fn three_evenings() -> List<Evening> {
 
 fn five_percent(work: Name, guarantee: Guarantee?, evenings: [Evening]) -> Royalty {
   settlements = evenings.map(night => box_office.settle(night, season([])))
-  earn(Agreement { work, role: :choreographer, percent: 5, guarantee }, settlements)
+  earn(Agreement { work, role: :choreographer, percent: 5, guarantee }, settlements, is_final: true)
 }
 
 test "a percentage is earned only on the evenings when the work was performed" {

@@ -14,7 +14,13 @@ pub data Run is Json {
   works: Map<Name, RunningTime>,     // Every work by its title, whether or not it owes a royalty.
   evenings: List<Evening>,
   holders: List<Holder>,
+  invoice: Stage? = none,  // Without this, the whole run is billed on a single invoice.
 }
+
+// The last date that an interim invoice covers. Any other invoice covers the whole run.
+pub fn Run.through(self) -> time.Date? { @invoice?.through }
+
+pub fn Run.is_final(self) -> Bool { @through() is none }
 
 // The listed title that this one would count as a repeat of.
 pub fn Run.title_like(self, title: Str) -> Name? {
@@ -60,3 +66,6 @@ pub type Guarantee =
 pub data Fee { kind: FeeKind, description: Name, rate: Money, quantity: Quantity = 1 }
 
 pub type FeeKind = score_rental | coaching
+
+// Which of a run's invoices to make. With a date it's interim, and without one it's final.
+pub data Stage { number: Name, through: time.Date? = none }

@@ -1,7 +1,7 @@
 // Small runs that the tests build on.
 import time
 import ./money { Money }
-import ./run { Agreement, Evening, Holder, Name, Program, Run }
+import ./run { Agreement, Evening, Fee, Holder, Name, Program, Run, Stage }
 import ./running_time { RunningTime }
 
 pub fn march(day: Int) -> time.Date { time.Date.of(2027, 3, day) else panic("not a day in March") }
@@ -36,5 +36,36 @@ pub fn premiere(composers: [Name]) -> Run {
     works: Map.of_pairs([("Dawn Passage", RunningTime { seconds: 1800 })]),
     evenings: [evening(5, ["Dawn Passage"], 1000)],
     holders: composers.map(name => Holder { name, agreements: [terms] }),
+  }
+}
+
+pub fn date(text: Str) -> time.Date { time.Date.parse(text) else panic("not a date") }
+
+pub fn interim(number: Name, through: Str) -> Stage { Stage { number, through: date(through) } }
+
+// Each of two works takes 6,000.00 a month. A single invoice gives Ann and Bo 500.00 each, and the
+// Archive 400.00.
+pub fn three_months(take invoice: Stage?) -> Run {
+  ann = Agreement { work: "Dawn Passage", role: :choreographer, percent: 5 }
+  bo = Agreement { work: "Ember", role: :composer, percent: 2, guarantee: :per_run(500) }
+  rental = Fee { kind: :score_rental, description: "Dawn Passage", rate: 400 }
+  Run {
+    company: "Harbor Ballet",
+    currency: "USD",
+    works: Map.of_pairs([
+      ("Dawn Passage", RunningTime { seconds: 1800 }),
+      ("Ember", RunningTime { seconds: 1800 }),
+    ]),
+    evenings: ["2027-03-05", "2027-04-05", "2027-05-05"].map(day => Evening {
+      date: date(day),
+      program: ["Dawn Passage", "Ember"],
+      receipts: 12_000,
+    }),
+    holders: [
+      Holder { name: "Ann", advance: 400, agreements: [ann] },
+      Holder { name: "Bo", agreements: [bo] },
+      Holder { name: "The Archive", fees: [rental] },
+    ],
+    invoice,
   }
 }

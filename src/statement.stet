@@ -22,11 +22,16 @@ pub spec fn is_charge(charge: Charge, fee: Fee) -> Bool {
     and money.is_nearest(charge.amount.units, fee.rate.units * fee.quantity.units, 100)
 }
 
-pub spec fn is_statement(statement: Statement, holder: Holder, settlements: [Settlement]) -> Bool {
+pub spec fn is_statement(
+  statement: Statement,
+  holder: Holder,
+  settlements: [Settlement],
+  is_final: Bool,
+) -> Bool {
   statement.holder == holder.name
     and statement.royalties.size == holder.agreements.size
     and every i in 0..holder.agreements.size {
-      royalty.is_royalty(statement.royalties[i], holder.agreements[i], settlements)
+      royalty.is_royalty(statement.royalties[i], holder.agreements[i], settlements, is_final)
     }
     and statement.earned.units == statement.royalties.sum(each => each.earned.units)
     and statement.advance_deducted == min(holder.advance, statement.earned)
@@ -39,25 +44,30 @@ pub spec fn is_statement(statement: Statement, holder: Holder, settlements: [Set
 }
 
 // The next three are a holder's totals, with no limit on their size.
-pub spec fn cents_earned(holder: Holder, settlements: [Settlement]) -> Int {
-  holder.agreements.sum(agreement => royalty.cents_earned(agreement, settlements))
+pub spec fn cents_earned(holder: Holder, settlements: [Settlement], is_final: Bool) -> Int {
+  holder.agreements.sum(agreement => royalty.cents_earned(agreement, settlements, is_final))
 }
 
 spec fn cents_in_fees(holder: Holder) -> Int {
   holder.fees.sum(fee => money.nearest(fee.rate.units * fee.quantity.units, 100))
 }
 
-pub spec fn cents_due(holder: Holder, settlements: [Settlement]) -> Int {
-  max(cents_earned(holder, settlements) - holder.advance.units, 0) + cents_in_fees(holder)
+pub spec fn cents_due(holder: Holder, settlements: [Settlement], is_final: Bool) -> Int {
+  max(cents_earned(holder, settlements, is_final) - holder.advance.units, 0) + cents_in_fees(holder)
 }
 
-pub fn draw_up(holder: Holder, settlements: [Settlement]) -> Statement {
-  claim if succeeds { is_statement(result, holder, settlements) } else { fails money.TooLarge {} }
-  claim if succeeds { result.due.units == cents_due(holder, settlements) }
+pub fn draw_up(holder: Holder, settlements: [Settlement], is_final: Bool) -> Statement {
+  claim if succeeds {
+    is_statement(result, holder, settlements, is_final)
+  } else {
+    fails money.TooLarge {}
+  }
+
+  claim if succeeds { result.due.units == cents_due(holder, settlements, is_final) }
   claim if settlements.all(settlement => box_office.shares_fit(settlement)) {
     succeeds
-      == (money.fits(cents_earned(holder, settlements))
-        and money.fits(cents_due(holder, settlements)))
+      == (money.fits(cents_earned(holder, settlements, is_final))
+        and money.fits(cents_due(holder, settlements, is_final)))
   }
 
   // Counting the advance, a holder is paid all that's earned. The company pays nothing twice, and
@@ -72,7 +82,7 @@ pub fn draw_up(holder: Holder, settlements: [Settlement]) -> Statement {
 
   claim if succeeds { result.due >= result.fees }
 
-  royalties = holder.agreements.map(agreement => royalty.earn(agreement, settlements))
+  royalties = holder.agreements.map(agreement => royalty.earn(agreement, settlements, is_final))
   earned = money.total(royalties.map(each => each.earned))
   charges = holder.fees.map(fee => Charge { fee, amount: money.times(fee.rate, fee.quantity) })
   prove every i in 0..charges.size {
