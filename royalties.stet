@@ -29,6 +29,8 @@ pub type Guarantee = entered.Guarantee
 pub type Fee = entered.Fee
 pub type FeeKind = entered.FeeKind
 pub type Stage = entered.Stage
+pub type Record = entered.Record
+pub type Entry = entered.Entry
 pub type Name = entered.Name
 pub type RunningTime = running_time.RunningTime
 pub type Seconds = running_time.Seconds

@@ -1,8 +1,9 @@
 // Turns a run into an invoice. The library and the command both call `calculate`.
 import json { Json }
 import ./box_office { Settlement }
+import ./ledger
 import ./money { Money }
-import ./run { Evening, Name, Run }
+import ./run { Entry, Evening, Name, Record, Run }
 import ./statement { Statement }
 import ./validation
 
@@ -11,7 +12,10 @@ pub data Invoice is Json {
   currency: Name,
   evenings: List<Settlement>,  // Evenings and holders are in the order in which they were entered.
   holders: List<Statement>,
-  total: Money,
+  total: Money,  // What's due. Credits don't come off it.
+  // These two are there only if the run has an `invoice`.
+  total_credit: Money? = none,
+  record: Record? = none,  // For the `earlier_invoices` of the next one.
 }
 
 // The evenings that the invoice is for.
@@ -95,10 +99,27 @@ pub fn calculate(run: Run) -> Invoice {
     }
   }
 
-  holders = run.holders.map(holder => statement.draw_up(holder, evenings, run.is_final()))
+  billed_before = ledger.billed_before(run)
+  holders = List.filled_by(run.holders.size, i => {
+    share = statement.draw_up(run.holders[i], evenings, run.is_final())
+    if run.invoice is none { return share }
+    statement.less_billed(share, billed_before[i], run.is_final())
+  })
+
   prove holders.sum(holder => holder.due.units) == all_due
   total = money.total(holders.map(holder => holder.due))
-  Invoice { company: run.company, currency: run.currency, evenings, holders, total }
+  var bill = Invoice { company: run.company, currency: run.currency, evenings, holders, total }
+  if run.invoice is some(stage) {
+    entries = bill.holders.map(holder => entry_for(holder))
+    bill.total_credit = money.total(entries.map(entry => entry.credited))
+    bill.record = Record { number: stage.number, through: stage.through, holders: entries }
+  }
+
+  bill
+}
+
+fn entry_for(holder: Statement) -> Entry {
+  Entry { name: holder.holder, billed: holder.due, credited: holder.credit else 0 }
 }
 
 fn settle_evenings(run: Run) -> List<Settlement> {

@@ -50,6 +50,12 @@ pub fn total(amounts: [Money]) -> Money {
   sum
 }
 
+pub fn of_cents(cents: i128) -> Money {
+  require cents >= 0
+
+  Amount.units(Int.of(cents) else fail TooLarge {})
+}
+
 // How much more `amount` is than `threshold`, or zero if it isn't more.
 pub fn excess(amount: Money, threshold: Money) -> Money {
   if amount > threshold { amount - threshold } else { 0 }

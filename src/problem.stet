@@ -14,6 +14,7 @@ pub type Problem =
   | mistyped_work_in_program(date: time.Date, work: Text, listed: Text)
   | mistyped_work_in_agreement(holder: Text, work: Text, listed: Text)
   | over_100_percent(work: Text)
+  | credited_more_than_billed(holder: Text)
 
 pub Problem is Shown {
   fn text(self) -> Text {
@@ -35,6 +36,8 @@ pub Problem is Shown {
       :mistyped_work_in_agreement(holder, work, listed) =>
         "\"{holder}\" has an agreement for {mistyped(work, listed)}"
       :over_100_percent(work) => "the agreements for \"{work}\" add up to more than 100 percent"
+      :credited_more_than_billed(holder) =>
+        "the earlier invoices credit more for \"{holder}\" than they bill"
     }
   }
 }

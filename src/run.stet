@@ -15,6 +15,7 @@ pub data Run is Json {
   evenings: List<Evening>,
   holders: List<Holder>,
   invoice: Stage? = none,  // Without this, the whole run is billed on a single invoice.
+  earlier_invoices: List<Record> = [],  // In any order.
 }
 
 // The last date that an interim invoice covers. Any other invoice covers the whole run.
@@ -69,3 +70,8 @@ pub type FeeKind = score_rental | coaching
 
 // Which of a run's invoices to make. With a date it's interim, and without one it's final.
 pub data Stage { number: Name, through: time.Date? = none }
+
+// What one invoice billed and credited.
+pub data Record { number: Name, through: time.Date? = none, holders: List<Entry> }
+
+pub data Entry { name: Name, billed: Money = 0, credited: Money = 0 }

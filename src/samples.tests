@@ -1,7 +1,8 @@
 // Small runs that the tests build on.
 import time
+import ./invoice
 import ./money { Money }
-import ./run { Agreement, Evening, Fee, Holder, Name, Program, Run, Stage }
+import ./run { Agreement, Evening, Fee, Holder, Name, Program, Record, Run, Stage }
 import ./running_time { RunningTime }
 
 pub fn march(day: Int) -> time.Date { time.Date.of(2027, 3, day) else panic("not a day in March") }
@@ -43,9 +44,11 @@ pub fn date(text: Str) -> time.Date { time.Date.parse(text) else panic("not a da
 
 pub fn interim(number: Name, through: Str) -> Stage { Stage { number, through: date(through) } }
 
+pub fn final(number: Name) -> Stage { Stage { number } }
+
 // Each of two works takes 6,000.00 a month. A single invoice gives Ann and Bo 500.00 each, and the
 // Archive 400.00.
-pub fn three_months(take invoice: Stage?) -> Run {
+pub fn three_months(take stage: Stage?, take earlier_invoices: List<Record> = []) -> Run {
   ann = Agreement { work: "Dawn Passage", role: :choreographer, percent: 5 }
   bo = Agreement { work: "Ember", role: :composer, percent: 2, guarantee: :per_run(500) }
   rental = Fee { kind: :score_rental, description: "Dawn Passage", rate: 400 }
@@ -66,6 +69,19 @@ pub fn three_months(take invoice: Stage?) -> Run {
       Holder { name: "Bo", agreements: [bo] },
       Holder { name: "The Archive", fees: [rental] },
     ],
-    invoice,
+    invoice: stage,
+    earlier_invoices,
   }
+}
+
+pub fn record_of(run: Run) -> Record { invoice.calculate(run).record else panic("it has a number") }
+
+// The records of the first `count` invoices for those months, which are "1", "2" and the final "3".
+pub fn monthly_records(count: Size) -> List<Record> {
+  var records = List<Record>()
+  for stage in [interim("1", "2027-03-05"), interim("2", "2027-04-30"), final("3")][..count] {
+    records.push(record_of(three_months(stage, records)))
+  }
+
+  records
 }

@@ -2,15 +2,15 @@
 import ./invoice { Invoice, calculate }
 import ./money { Money }
 import ./problem { Problem }
-import ./run { Agreement, Cost, Holder, Stage }
-import ./samples { date, interim, three_months }
+import ./run { Agreement, Cost, Entry, Fee, Holder, Name, Record, Run }
+import ./samples { date, final, interim, monthly_records, record_of, three_months }
 
 const largest: Money = 92233720368547758.07
 
 fn dues(bill: Invoice) -> List<Money> { bill.holders.map(holder => holder.due) }
 
 test "a first invoice that's final gives what a single one does" {
-  bill = calculate(three_months(each(none, Stage { number: "1" })))
+  bill = calculate(three_months(each(none, final("1"))))
   expect dues(bill) == [500, 500, 400] and bill.total == 1400
 }
 
@@ -57,4 +57,115 @@ test "a later evening can't be entered twice, or have costs that are too large" 
     Cost { kind: "tax", amount: 0.01 },
   ]
   expect calculate(costly) fails money.TooLarge {}
+}
+
+fn credits(bill: Invoice) -> List<Money?> { bill.holders.map(holder => holder.credit) }
+
+fn billing(number: Name, name: Name, billed: Money, credited: Money = 0) -> Record {
+  Record { number, holders: [Entry { name, billed, credited }] }
+}
+
+test "an invoice's record lists every holder, even one who's due nothing" {
+  expect monthly_records(1)[0] == Record {
+    number: "1",
+    through: date("2027-03-05"),
+    holders: [
+      Entry { name: "Ann" },
+      Entry { name: "Bo", billed: 120 },
+      Entry { name: "The Archive", billed: 400 },
+    ],
+  }
+}
+
+test "each month bills only what's new, and the three come to a single invoice" {
+  second = calculate(three_months(interim("2", "2027-04-30"), monthly_records(1)))
+  expect dues(second) == [200, 120, 0] and second.total == 320
+
+  third = calculate(three_months(final("3"), monthly_records(2)))
+  expect dues(third) == [300, 260, 0] and third.total == 560
+  expect monthly_records(3).sum(record => record.holders.sum(entry => entry.billed.units))
+    == 1400_00
+}
+
+test "an interim invoice credits nothing, and later evenings absorb what was overbilled" {
+  var run = three_months(interim("2b", "2027-04-30"), monthly_records(2))
+  run.evenings[1].receipts = 2000
+  corrected = calculate(run)
+  expect corrected.total == 0 and corrected.total_credit == 0 and credits(corrected) == [0, 0, 0]
+  expect corrected.holders.map(holder => holder.owed_to_date) == [0, 140, 400]
+  expect corrected.holders.map(holder => holder.overbilled) == [200, 100, 0]
+
+  run.earlier_invoices.push(record_of(run))
+  run.invoice = final("3")
+  last = calculate(run)
+  expect dues(last) == [50, 260, 0] and last.total == 310
+  expect credits(last) == [0, 0, 0] and last.total_credit == 0
+}
+
+test "a final invoice credits what was overbilled, once, and not out of the total due" {
+  var run = three_months(final("4"), monthly_records(3))
+  run.evenings[2].receipts = 8000
+  run.holders[2].fees.push(Fee { kind: :coaching, description: "notes", rate: 50 })
+  fourth = calculate(run)
+  expect dues(fourth) == [0, 0, 50] and fourth.total == 50
+  expect credits(fourth) == [100, 0, 0] and fourth.total_credit == 100
+  expect fourth.holders.all(holder => holder.overbilled == 0)
+
+  run.earlier_invoices.push(record_of(run))
+  run.invoice = final("5")
+  fifth = calculate(run)
+  expect fifth.holders[0].billed_before == 400
+  expect fifth.total == 0 and fifth.total_credit == 0
+}
+
+test "a record may spell a name in another way" {
+  run = three_months(interim("2", "2027-04-30"), monthly_records(1))
+  var respelled = copy run
+  respelled.earlier_invoices[0].holders[1].name = "BO"
+  expect calculate(respelled) == calculate(run)
+}
+
+test "earlier credits may come to the earlier bills, in any order, but not to more" {
+  expect calculate(three_months(final("3"), [
+    billing("1", "Ann", 10, 10.01),
+  ])) fails Problem.credited_more_than_billed("Ann")
+
+  records: List<Record> = [billing("2", "Ann", 0, 10), billing("1", "ANN", 10)]
+  expect dues(calculate(three_months(final("3"), records))) == [500, 500, 400]
+}
+
+test "credits that are too large to add up are still refused as more than was billed" {
+  records: List<Record> = [billing("1", "Ann", largest, largest), billing("2", "Ann", 0, largest)]
+  expect calculate(three_months(final("3"), records)) fails Problem.credited_more_than_billed("Ann")
+}
+
+test "a holder's earlier bills can reach the largest amount, but not a cent more" {
+  first = billing("1", "Ann", largest)
+  bill = calculate(three_months(final("3"), [first]))
+  expect bill.holders[0].credit == 92233720368547258.07 and bill.total == 900
+
+  second = each(billing("2", "Ann", largest), billing("2", "Ann", 0.01, largest))
+  expect calculate(three_months(final("3"), [first, second])) fails money.TooLarge {}
+}
+
+test "the total credit can reach the largest amount, and what's overbilled has no total" {
+  var run = three_months(final("3"), [billing("1", "Ann", largest), billing("2", "Bo", 1000)])
+  expect calculate(run).total_credit == largest
+
+  run.earlier_invoices[1].holders[0].billed = 1000.01
+  expect calculate(run) fails money.TooLarge {}
+
+  run.invoice = interim("3", "2027-03-05")
+  for edit record in run.earlier_invoices { record.through = date("2027-03-05") }
+  expect calculate(run).total == 400
+}
+
+test "what each holder is owed to date can reach the largest amount, but not a cent more" {
+  var run = three_months(final("3"), [billing("1", "Ann", largest), billing("2", "Bo", largest)])
+  fee = Fee { kind: :coaching, description: "hours", rate: largest - 500 }
+  for edit holder in run.holders[..2] { holder.fees.push(fee) }
+  expect dues(calculate(run)) == [0, 0, 400]
+
+  run.holders[0].fees[0].rate += 0.01
+  expect calculate(run) fails money.TooLarge {}
 }

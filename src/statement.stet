@@ -11,9 +11,14 @@ pub data Statement {
   royalties: List<Royalty>,  // One for each agreement.
   earned: Money,             // The total of those royalties.
   advance_deducted: Money,
-  advance_left: Money,    // The part of the advance that this run didn't earn back.
-  charges: List<Charge>,  // One for each fee.
-  fees: Money,            // The total of those charges.
+  advance_left: Money,           // The part of the advance that this run didn't earn back.
+  charges: List<Charge>,         // One for each fee.
+  fees: Money,                   // The total of those charges.
+  // These four are there only if the run has an `invoice`.
+  owed_to_date: Money? = none,   // Royalties, less the advance, plus fees.
+  billed_before: Money? = none,  // Earlier bills, less earlier credits.
+  overbilled: Money? = none,     // How much too much that was, on an interim invoice.
+  credit: Money? = none,         // The same on a final invoice, which gives it back to the company.
   due: Money,
 }
 
@@ -101,5 +106,19 @@ pub fn draw_up(holder: Holder, settlements: [Settlement], is_final: Bool) -> Sta
     charges,
     fees,
     due: money.add(money.excess(earned, holder.advance), fees),
+  }
+}
+
+// Takes what was billed before off a statement that `draw_up` made.
+pub fn less_billed(take share: Statement, billed_before: Money, is_final: Bool) -> Statement {
+  owed = share.due
+  too_much = money.excess(billed_before, owed)
+  Statement {
+    ..share,
+    owed_to_date: owed,
+    billed_before,
+    overbilled: if is_final { 0 } else { too_much },
+    credit: if is_final { too_much } else { 0 },
+    due: money.excess(owed, billed_before),
   }
 }
