@@ -1,7 +1,8 @@
 // These tests run the real main on a simulated machine.
 import server/scenarios { CommandResult, run_command, start_command }
 import ./model { Plan }
-import ./samples { premiere }
+import ./run { Entry, Record }
+import ./samples { final, interim, monthly_records, premiere, three_months }
 
 const spring: Str = embed "../examples/spring.json"
 const spring_invoice: Str = embed "../examples/spring.txt"
@@ -142,4 +143,83 @@ test "an agreement's title that only looks listed is refused with the listed one
     json.encode(run),
     "\"Ann\" has an agreement for \"{title}\", which isn't listed in works{hint}",
   )
+}
+
+test "a mistake in the earlier invoices names the invoice or the holder" with scenarios {
+  ann = Entry { name: "Ann", billed: 10 }
+  (run, message) = each(
+    (
+      three_months(none, monthly_records(1)),
+      `the run has the earlier invoice "1", so it needs an invoice with a new number`,
+    ),
+    (
+      three_months(final("a-1"), [Record { number: "A-1", holders: [] }]),
+      `the invoice number "a-1" is used twice`,
+    ),
+    (
+      three_months(final("2"), [Record { number: "1", holders: [Entry { name: "Bob" }] }]),
+      `the earlier invoice "1" has "Bob", who isn't listed in holders`,
+    ),
+    (
+      three_months(final("2"), [Record { number: "1", holders: [ann, ann] }]),
+      `the earlier invoice "1" has "Ann" twice`,
+    ),
+    (
+      three_months(final("2"), [
+        Record { number: "1", holders: [Entry { ..ann, credited: 10.01 }] },
+      ]),
+      `the earlier invoices credit more for "Ann" than they bill`,
+    ),
+    (
+      three_months(interim("4", "2027-05-31"), [monthly_records(3)[2]]),
+      `the invoice "4" can't be interim, since the earlier invoice "3" is final`,
+    ),
+    (
+      three_months(interim("3", "2027-04-29"), [monthly_records(2)[1]]),
+      `the invoice "3" stops before the earlier invoice "2", which is through 2027-04-30`,
+    ),
+  )
+
+  expect_refused(json.encode(run), message)
+}
+
+fn spring_with(fields: Str) -> Text { spring.replace(`"currency"`, "{fields}, \"currency\"") }
+
+test "a misspelled through isn't taken for a final invoice" with scenarios {
+  expect_refused(
+    spring_with(`"invoice": { "number": "1", "thru": "2027-03-05" }`),
+    `"invoice": line 3: the name at column 31 isn't allowed here`,
+  )
+}
+
+test "a run with no invoice gets none of the fields for billing in stages" with scenarios {
+  input = each(Text(spring), spring_with(`"invoice": null, "earlier_invoices": []`))
+  with_tool(() => {
+    outcome = run_command("--json", input: input)
+    expect outcome.exit_code == 0
+    for field in ["owed_to_date", "billed_before", "overbilled", "credit", "record"] {
+      expect not outcome.stdout.contains(field)
+    }
+  })
+}
+
+test "a record goes back in as it came out, and a record's amounts are 0 if left out"
+    with scenarios {
+  with_tool(() => {
+    first = run_command(
+      "--json",
+      input: spring_with(`"invoice": { "number": "1", "through": "2027-03-05" }`),
+    )
+    record = json.parse(first.stdout).at("record").json()
+    by_hand = `{ "number": "0", "holders": [{ "name": "Omar Lind" }] }`
+    input =
+      spring_with(`"invoice": { "number": "2" }, "earlier_invoices": ` + "[{record}, {by_hand}]")
+
+    second = json.parse(run_command("--json", input: input).stdout)
+    ines = second.at("holders").item(0)
+    expect ["owed_to_date", "billed_before", "overbilled", "credit", "due"].map(
+      field => ines.at(field).json()
+    ) == ["250.00", "100.00", "0.00", "0.00", "150.00"]
+    expect second.at("total").json() == "170.00" and second.at("total_credit").json() == "0.00"
+  })
 }

@@ -2,9 +2,9 @@
 // same name is worked out from the table's cases, and never from the text.
 import ./invoice
 import ./problem { Problem }
-import ./run { Agreement, Cost, Evening, Holder, Name, Run }
+import ./run { Agreement, Cost, Entry, Evening, Holder, Name, Record, Run }
 import ./running_time { RunningTime }
-import ./samples { evening, march, season }
+import ./samples { evening, final, march, season }
 
 // What a reader sees, each with the ways in which it may be typed.
 table Glyph  | spellings: [Str] {
@@ -71,7 +71,24 @@ fn expect_unlisted(listed: Name, title: Name, are_same: Bool) {
   expect refusal(Run { ..season([], [ann]), works }) == "\"Ann\" has an agreement for {reason}"
 }
 
+fn expect_same_in_records(first: Name, second: Name, are_same: Bool) {
+  earlier_invoices: List<Record> = [Record { number: first, holders: [] }]
+  var run = Run { ..season([], [Holder { name: first }]), invoice: final(second), earlier_invoices }
+  expect is_refused(run, :repeated_invoice_number(second)) == are_same
+
+  run.invoice = final("new")
+  run.earlier_invoices[0].holders = [Entry { name: second, billed: 10 }]
+  expect is_refused(run, :unknown_holder_in_record(first, second)) == not are_same
+  if are_same { expect invoice.calculate(run).total_credit == 10 }
+
+  if not are_same { run.holders.push(Holder { name: second }) }
+  run.earlier_invoices[0].holders.insert(0, Entry { name: first })
+  expect is_refused(run, :repeated_holder_in_record(first, second)) == are_same
+}
+
 fn expect_same(first: Name, second: Name, are_same: Bool) {
+  expect_same_in_records(first, second, are_same)
+
   holders: List<Holder> = [Holder { name: first }, Holder { name: second }]
   expect is_refused(season([], holders), :repeated_holder(second)) == are_same
 

@@ -14,7 +14,14 @@ pub type Problem =
   | mistyped_work_in_program(date: time.Date, work: Text, listed: Text)
   | mistyped_work_in_agreement(holder: Text, work: Text, listed: Text)
   | over_100_percent(work: Text)
+  // The rest are about earlier invoices. In these, `earlier` is the number of one of them.
+  | earlier_invoices_without_invoice(earlier: Text)
+  | repeated_invoice_number(number: Text)
+  | unknown_holder_in_record(earlier: Text, holder: Text)
+  | repeated_holder_in_record(earlier: Text, holder: Text)
   | credited_more_than_billed(holder: Text)
+  | interim_after_final(number: Text, earlier: Text)
+  | through_before_earlier(number: Text, earlier: Text, earlier_through: time.Date)
 
 pub Problem is Shown {
   fn text(self) -> Text {
@@ -36,8 +43,19 @@ pub Problem is Shown {
       :mistyped_work_in_agreement(holder, work, listed) =>
         "\"{holder}\" has an agreement for {mistyped(work, listed)}"
       :over_100_percent(work) => "the agreements for \"{work}\" add up to more than 100 percent"
+      :earlier_invoices_without_invoice(earlier) =>
+        "the run has the earlier invoice \"{earlier}\", so it needs an invoice with a new number"
+      :repeated_invoice_number(number) => "the invoice number \"{number}\" is used twice"
+      :unknown_holder_in_record(earlier, holder) =>
+        "the earlier invoice \"{earlier}\" has \"{holder}\", who isn't listed in holders"
+      :repeated_holder_in_record(earlier, holder) =>
+        "the earlier invoice \"{earlier}\" has \"{holder}\" twice"
       :credited_more_than_billed(holder) =>
         "the earlier invoices credit more for \"{holder}\" than they bill"
+      :interim_after_final(number, earlier) => "the invoice \"{number}\" can't be interim, since the earlier invoice \"{earlier}\" is final"
+      :through_before_earlier(number, earlier, earlier_through) =>
+        "the invoice \"{number}\" stops before the earlier invoice \"{earlier}\", which is "
+          + "through {earlier_through}"
     }
   }
 }

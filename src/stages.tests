@@ -169,3 +169,43 @@ test "what each holder is owed to date can reach the largest amount, but not a c
   run.holders[0].fees[0].rate += 0.01
   expect calculate(run) fails money.TooLarge {}
 }
+
+test "a record's holder has to be in the run, and in that record only once" {
+  var run = three_months(final("3"), monthly_records(2))
+  at = each(0..2)
+  number = run.earlier_invoices[at].number
+  run.earlier_invoices[at].holders.push(Entry { name: "BO" })
+  expect calculate(run) fails Problem.repeated_holder_in_record(number, "BO")
+
+  run.earlier_invoices[at].holders[3].name = "Bob"
+  expect calculate(run) fails Problem.unknown_holder_in_record(number, "Bob")
+}
+
+test "earlier invoices need an invoice" {
+  expect calculate(
+    three_months(none, monthly_records(1))
+  ) fails Problem.earlier_invoices_without_invoice("1")
+}
+
+test "a number can't be used twice, by this invoice or among the earlier ones" {
+  first = billing("A-1", "Ann", 10)
+  expect calculate(three_months(final("a-1"), [first])) fails Problem.repeated_invoice_number("a-1")
+  expect calculate(three_months(final("2"), [first, first])) fails Problem.repeated_invoice_number(
+    "A-1"
+  )
+}
+
+test "an interim invoice can't follow a final one, wherever its record is" {
+  var run = three_months(interim("4", "2027-12-31"), monthly_records(3))
+  run.earlier_invoices.swap(each(0..3), 2)
+  expect calculate(run) fails Problem.interim_after_final("4", "3")
+}
+
+test "an interim invoice may stop on the same date as an earlier one, but not before" {
+  var run = three_months(interim("2b", "2027-04-30"), monthly_records(2))
+  run.earlier_invoices.swap(each(0..2), 1)
+  expect calculate(run).total == 0
+
+  run.invoice = interim("2b", "2027-04-29")
+  expect calculate(run) fails Problem.through_before_earlier("2b", "2", date("2027-04-30"))
+}

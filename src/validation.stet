@@ -2,7 +2,7 @@
 import ./money
 import ./names
 import ./problem { Problem }
-import ./run { Agreement, Holder, Run }
+import ./run { Agreement, Holder, Record, Run, Stage }
 
 // Whether no two items have the same key.
 pub spec fn are_distinct<T: Exact, K: Exact + Equal>(items: [T], key: fn(T) -> K) -> Bool {
@@ -32,10 +32,35 @@ pub spec fn has_no_repeats(run: Run) -> Bool {
     and are_distinct(run.holders, holder => names.key(holder.name))
 }
 
+pub spec fn has_valid_entries(record: Record, run: Run) -> Bool {
+  are_distinct(record.holders, entry => names.key(entry.name)) and every entry in record.holders {
+    any holder in run.holders { names.key(holder.name) == names.key(entry.name) }
+  }
+}
+
+// A final invoice may follow any other. An interim one only follows interim ones that end no later.
+pub spec fn may_follow(stage: Stage, record: Record) -> Bool {
+  if stage.through is some(last) {
+    record.through is some(earlier) and earlier <= last
+  } else {
+    true
+  }
+}
+
+pub spec fn has_valid_records(run: Run) -> Bool {
+  stage = run.invoice else return run.earlier_invoices.size == 0
+  are_distinct(run.earlier_invoices, record => names.key(record.number))
+    and every record in run.earlier_invoices { names.key(record.number) != names.key(stage.number) }
+    and every record in run.earlier_invoices {
+      has_valid_entries(record, run) and may_follow(stage, record)
+    }
+}
+
 pub spec fn is_valid(run: Run) -> Bool {
   has_no_repeats(run)
     and every holder in run.holders { has_valid_agreements(holder, run) }
     and every title in run.works.keys() { millionths_promised(title, run) <= 1_000_000 }
+    and has_valid_records(run)
 }
 
 pub fn validate(run: Run) {
@@ -46,6 +71,8 @@ pub fn validate(run: Run) {
   if run.works.keys().first_where(title => is_overpromised(title, run)) is some(title) {
     fail Problem.over_100_percent(title)
   }
+
+  validate_records(run)
 }
 
 fn refuse_repeats(run: Run) {
@@ -103,6 +130,46 @@ fn is_overpromised(work: Text, run: Run) -> Bool {
   }
 
   promised > money.units_in_100_percent
+}
+
+fn validate_records(run: Run) {
+  claim succeeds == has_valid_records(run)
+
+  first = run.earlier_invoices.first() else return
+  stage = run.invoice else fail Problem.earlier_invoices_without_invoice(first.number)
+
+  numbers = run.earlier_invoices.map(record => record.number) + [stage.number]
+  if find_repeat(numbers.map(number => names.key(number))) is some(at) {
+    fail Problem.repeated_invoice_number(numbers[at])
+  }
+
+  holder_keys = Set.of(run.holders.map(holder => names.key(holder.name)))
+  for record in run.earlier_invoices {
+    validate_entries(record, holder_keys)
+    validate_order(stage, record)
+  }
+}
+
+fn validate_entries(record: Record, holder_keys: Set<Text>) {
+  // What was billed under a misspelled name would be billed again under the right one.
+  keys = record.holders.map(entry => names.key(entry.name))
+  if keys.find_where(key => not holder_keys.has(key)) is some(at) {
+    fail Problem.unknown_holder_in_record(record.number, record.holders[at].name)
+  }
+
+  if find_repeat(keys) is some(at) {
+    fail Problem.repeated_holder_in_record(record.number, record.holders[at].name)
+  }
+}
+
+fn validate_order(stage: Stage, record: Record) {
+  claim succeeds == may_follow(stage, record)
+
+  through = stage.through else return
+  earlier = record.through else fail Problem.interim_after_final(stage.number, record.number)
+  if through < earlier {
+    fail Problem.through_before_earlier(stage.number, record.number, earlier)
+  }
 }
 
 // The position of the first key that's the same as an earlier one.
