@@ -5,7 +5,7 @@ import ./box_office { Settlement }
 import ./invoice { Invoice }
 import ./money { Amount, Money }
 import ./royalty { Royalty }
-import ./run { Fee, Name }
+import ./run { Fee, Name, Record }
 import ./statement { Statement }
 
 type Page { rows: List<List<Text>> = [] }
@@ -13,6 +13,7 @@ type Page { rows: List<List<Text>> = [] }
 pub fn render(bill: Invoice) -> Text {
   var page = Page {}
   page.add_note("Royalty invoice for {bill.company}")
+  if bill.record is some(record) { page.add_stage(record) }
   page.add_heading("BOX OFFICE")
   for settlement in bill.evenings { page.add_evening(settlement) }
 
@@ -21,9 +22,18 @@ pub fn render(bill: Invoice) -> Text {
 
   page.add_note("")
   page.add_line("TOTAL DUE, {bill.currency}", bill.total)
+  page.add_unless_zero("TOTAL CREDIT, {bill.currency}", bill.total_credit)
 
   // The table also replaces any control characters in names, so all text has to go through it.
   unicode.format_table(page.rows, [:left, :right])
+}
+
+fn Page.add_stage(edit self, record: Record) {
+  // The number has a line to itself, so that it can't pass for the stage.
+  @add_note("Invoice number: {record.number}")
+  @add_note(
+    if record.through is some(last) { "Stage: interim, through {last}" } else { "Stage: final" }
+  )
 }
 
 fn Page.add_evening(edit self, settlement: Settlement) {
@@ -50,7 +60,16 @@ fn Page.add_holder(edit self, holder: Statement) {
   }
 
   for charge in holder.charges { @add_line("  {describe(charge.fee)}", charge.amount) }
+  @add_balance(holder)
   @add_line("  Due", holder.due)
+}
+
+fn Page.add_balance(edit self, holder: Statement) {
+  // This is the sum of the lines above it, so it stays out of their column.
+  if holder.owed_to_date is some(owed) and owed > 0 { @add_note("  Owed to date: {figure(owed)}") }
+  if holder.billed_before is some(billed) and billed > 0 { @add_line("  Billed before", -billed) }
+  @add_unless_zero("  Overbilled, carried forward", holder.overbilled)
+  @add_unless_zero("  Credit to the company", holder.credit)
 }
 
 fn Page.add_royalty(edit self, royalty: Royalty) {
@@ -65,8 +84,13 @@ fn Page.add_royalty(edit self, royalty: Royalty) {
     @add_top_up("evening's", earning.percentage, earning.earned)
   }
 
-  if agreement.guarantee is some(:per_run(_)) {
+  if agreement.guarantee is some(:per_run(least)) and not royalty.evenings.is_empty() {
     @add_top_up("run's", royalty.percentage, royalty.earned)
+
+    // Only an interim invoice can leave it short.
+    if royalty.earned < least {
+      @add_note("    Short of the run's guarantee so far: {figure(least - royalty.earned)}")
+    }
   }
 }
 
@@ -84,6 +108,10 @@ fn Page.add_heading(edit self, text: Str) {
 fn Page.add_note(edit self, text: Str) { @rows.push([text]) }
 
 fn Page.add_line(edit self, text: Str, amount: Amount) { @rows.push([text, figure(amount)]) }
+
+fn Page.add_unless_zero(edit self, text: Str, amount: Money?) {
+  if amount is some(shown) and shown > 0 { @add_line(text, shown) }
+}
 
 fn describe(fee: Fee) -> Text {
   kind = match fee.kind {

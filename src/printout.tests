@@ -1,8 +1,8 @@
 import ./model { Plan }
 import ./money { Quantity }
-import ./run { Agreement, Cost, Evening, Fee, FeeKind, Holder, Run }
+import ./run { Agreement, Cost, Entry, Evening, Fee, FeeKind, Holder, Record, Run, Stage }
 import ./running_time { RunningTime }
-import ./samples { evening, season }
+import ./samples { evening, final, interim, monthly_records, season, three_months }
 
 // The amount in a line's right-hand column, if it has one.
 fn printed_amount(line: Str) -> Amount? {
@@ -195,10 +195,10 @@ test "a fee shows its kind and description, and its quantity and rate unless it'
 }
 
 // Each place where a name is entered.
-type Field = company | currency | title | label | cost_kind | holder | description
+type Field = company | currency | title | label | cost_kind | holder | description | number
 
 // An invoice with every kind of line, which has `name` in one field and plain words in the others.
-fn lines_with(field: Field, name: Name) -> List<Text> {
+fn lines_with(field: Field, name: Name, is_final: Bool) -> List<Text> {
   entered: List<Name> = Field.all.map(other => if other == field { name } else { other.name })
   title = entered[Int(Field.title)]
   costs: List<Cost> = [
@@ -211,6 +211,7 @@ fn lines_with(field: Field, name: Name) -> List<Text> {
     advance: 900,
     agreements: [
       Agreement { work: title, role: :notator, percent: 5, guarantee: :per_evening(70) },
+      Agreement { work: title, role: :composer, guarantee: :per_run(30) },
       Agreement { work: "Gale", role: :notator, percent: 5 },
     ],
     fees: [Fee { kind: :coaching, description: entered[Int(Field.description)], rate: 85 }],
@@ -221,6 +222,17 @@ fn lines_with(field: Field, name: Name) -> List<Text> {
     ..season([night], [holder]),
     company: entered[Int(Field.company)],
     currency: entered[Int(Field.currency)],
+    invoice: Stage {
+      number: entered[Int(Field.number)],
+      through: if is_final { none } else { night.date },
+    },
+    earlier_invoices: [
+      Record {
+        number: "0",
+        through: night.date,
+        holders: [Entry { name: holder.name, billed: 99 }],
+      },
+    ],
   }
 
   run.works[title] = RunningTime { seconds: 60 }
@@ -229,15 +241,58 @@ fn lines_with(field: Field, name: Name) -> List<Text> {
 
 test "no name, wherever it's entered, prints as another of the invoice's lines" {
   field = each(Field.all)
-  plain = lines_with(field, "plain")
+  is_final = each(true, false)
+  plain = lines_with(field, "plain", is_final)
   for line in plain {
     name = Name.of(line) else continue
-    expect lines_with(field, name).count(other => other == line)
+    expect lines_with(field, name, is_final).count(other => other == line)
       <= plain.count(other => other == line)
   }
 }
 
 test "a name is printed with the marks that were entered" {
   name = "\u{201c}O\u{2019}Brien\u{2011}Lind\u{201d}"
-  expect lines_with(each(Field.all), name).any(line => line.contains(name))
+  expect lines_with(each(Field.all), name, each(true, false)).any(line => line.contains(name))
+}
+
+test "an invoice gives its number, and says whether it's interim or final" {
+  (stage, said) = each(
+    (interim("2027-014", "2027-03-31"), "Stage: interim, through 2027-03-31"),
+    (final("2027-014"), "Stage: final"),
+  )
+
+  expect section(invoice.calculate(three_months(stage)), "Harbor Ballet", "BOX OFFICE")
+    == ["Invoice number: 2027-014", said]
+}
+
+fn shortfalls(through: Str, least: Money) -> List<Text> {
+  var run = three_months(interim("1", through))
+  run.holders[1].agreements[0].guarantee = :per_run(least)
+  section(invoice.calculate(run), "Holder: Bo", "  Due").filter(line => line.contains("guarantee"))
+}
+
+test "an interim invoice notes how far a work that was performed is short of its guarantee" {
+  expect shortfalls("2027-03-05", 500) == ["Short of the run's guarantee so far: 380.00"]
+  expect shortfalls("2027-03-05", 120.01) == ["Short of the run's guarantee so far: 0.01"]
+  expect shortfalls("2027-03-05", 120).is_empty()
+  expect shortfalls("2027-03-04", 500).is_empty()
+}
+
+test "what was overbilled brings a holder's lines back to zero, and has no total" {
+  var run = three_months(interim("2b", "2027-04-30"), monthly_records(2))
+  run.evenings[1].receipts = 2000
+  bill = invoice.calculate(run)
+  expect section(bill, "Advance not yet earned: 50.00", "Holder: Bo")
+    == ["Billed before -200.00", "Overbilled, carried forward 200.00", "Due 0.00"]
+  expect not render(bill).contains("CREDIT")
+}
+
+test "a credit brings a holder's lines back to zero, and has its own total" {
+  var run = three_months(final("4"), monthly_records(3))
+  run.evenings[2].receipts = 8000
+  bill = invoice.calculate(run)
+  expect section(bill, "-400.00", "Holder: Bo")
+    == ["Owed to date: 400.00", "Billed before -500.00", "Credit to the company 100.00", "Due 0.00"]
+  expect render(bill).lines().last_items(2).map(line => unpadded(line))
+    == ["TOTAL DUE, USD 0.00", "TOTAL CREDIT, USD 100.00"]
 }
