@@ -1,6 +1,6 @@
 // These tests run the real main on a simulated machine.
 import server/scenarios { CommandResult, run_command, start_command }
-import ./model { Plan }
+import ./model { History, Plan }
 import ./run { Entry, Record }
 import ./samples { final, interim, monthly_records, premiere, three_months }
 
@@ -92,14 +92,21 @@ test "a guarantee has to say whether it's for each evening or for the run" with 
   )
 }
 
-test "the command gives the library's invoice for any run" (plan: Plan) with scenarios {
-  run = model.to_run(plan)
+fn expect_same_as_library(run: Run) {
   bill = invoice.calculate(run)
   input = json.encode(run)
   with_tool(() => {
     expect run_command("", input: input) == CommandResult { stdout: printout.render(bill) }
     expect json.decode_strict<invoice.Invoice>(run_command("--json", input: input).stdout) == bill
   })
+}
+
+test "the command gives the library's invoice for any run" (plan: Plan) with scenarios {
+  expect_same_as_library(model.to_run(plan))
+}
+
+test "it does so for a run that's billed in stages too" (history: History) with scenarios {
+  expect_same_as_library(model.to_runs(history).last() else panic("there are five"))
 }
 
 test "an agreement with no terms is refused, though its work is on no program" with scenarios {

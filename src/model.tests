@@ -1,10 +1,10 @@
-// Compares the library with a slow, plain model that's written from SPEC.md and NOTES.md, counts in
-// whole cents, and calls none of the library's arithmetic.
+// Compares the library with a slow, plain model that's written from SPEC.md, README.md and
+// NOTES.md, counts in whole cents, and calls none of the library's arithmetic.
 import ./invoice
 import ./money { Amount, Percent, Quantity }
-import ./run { Agreement, Cost, Evening, Fee, Guarantee, Holder, Role, Run }
+import ./run { Agreement, Cost, Evening, Fee, Guarantee, Holder, Record, Role, Run, Stage }
 import ./running_time { RunningTime }
-import ./samples { march }
+import ./samples { march, record_of }
 
 // There are few works and holders, so that they often meet.
 type Work = dawn | ember | folk
@@ -134,7 +134,7 @@ fn model_shares(plan: Plan, night: Night) -> List<Int> {
   shares
 }
 
-fn model_royalty(plan: Plan, work: Work, terms: Terms) -> Int {
+fn model_royalty(plan: Plan, work: Work, terms: Terms, is_final: Bool) -> Int {
   least = terms.least else 0
   var earned = 0, was_performed = false
   for night in plan.nights {
@@ -149,13 +149,13 @@ fn model_royalty(plan: Plan, work: Work, terms: Terms) -> Int {
     earned += if terms.is_per_run { percentage } else { max(percentage, least) }
   }
 
-  if terms.is_per_run and was_performed { max(earned, least) } else { earned }
+  if terms.is_per_run and was_performed and is_final { max(earned, least) } else { earned }
 }
 
-fn model_due(plan: Plan, person: Person) -> Int {
+fn model_due(plan: Plan, person: Person, is_final: Bool = true) -> Int {
   var royalties = 0
   for (owner, work, _), terms in plan.terms {
-    if owner == person { royalties += model_royalty(plan, work, terms) }
+    if owner == person { royalties += model_royalty(plan, work, terms, is_final) }
   }
 
   bills = plan.bills.filter(bill => bill.person == person)
@@ -191,4 +191,101 @@ test "the order in which evenings, holders and agreements are entered changes no
 
   expect invoice.calculate(backward).holders.reversed().map(holder => holder.due)
     == invoice.calculate(run).holders.map(holder => holder.due)
+}
+
+type Days = Int where 0 <= it <= 3
+
+// One invoice of several. A correction may change anything about the run but who its holders are.
+data Round { correction: Plan?, days_later: Days, is_final: Bool, reverses_records: Bool }
+
+pub data History { plan: Plan, rounds: [Round; 5] }
+
+// What's entered for one invoice. `last_day` is a day in March, if the invoice is interim.
+data Billing { plan: Plan, last_day: Int?, run: Run }
+
+// The evenings aren't in the order of their dates, and some share one.
+fn day_of_night(at: Int) -> Int { 2 + at * 3 % 5 }
+
+fn to_billings(history: History) -> List<Billing> {
+  var billings = List<Billing>(), records = List<Record>()
+  var plan = history.plan, day = 1, is_final = false
+  for number, round in history.rounds {
+    if round.correction is some(corrected) { plan = corrected }
+    if round.reverses_records { records.reverse() }
+    day += round.days_later
+
+    // Once one invoice is final, the rest have to be. The first two are kept interim, or few would
+    // be.
+    is_final = is_final or (round.is_final and number >= 2)
+    last_day: Int? = if is_final { none } else { day }
+    stage = Stage { number: "{number}", through: last_day.map(last => march(last)) }
+    var run = Run { ..to_run(plan), invoice: stage, earlier_invoices: records }
+    for at, edit evening in run.evenings { evening.date = march(day_of_night(at)) }
+    records.push(record_of(run))
+    billings.push(Billing { plan, last_day, run })
+  }
+
+  billings
+}
+
+pub fn to_runs(history: History) -> List<Run> { to_billings(history).map(billing => billing.run) }
+
+fn model_owed(billing: Billing, person: Person) -> Int {
+  last_day = billing.last_day else return model_due(billing.plan, person)
+  var so_far = Plan { ..billing.plan, nights: [] }
+  for at, night in billing.plan.nights {
+    if day_of_night(at) <= last_day { so_far.nights.push(night) }
+  }
+
+  model_due(so_far, person, is_final: false)
+}
+
+test "each invoice of a run that's billed in stages matches the model" (history: History) {
+  var paid = [0, 0]
+  for billing in to_billings(history) {
+    actual = invoice.calculate(billing.run)
+    var total = 0, total_credit = 0
+    for at, person in Person.all {
+      owed = model_owed(billing, person)
+      due = max(owed - paid[at], 0)
+      excess = max(paid[at] - owed, 0)
+      credit = if billing.last_day is none { excess } else { 0 }
+
+      holder = actual.holders[at]
+      expect holder.owed_to_date?.units == owed and holder.billed_before?.units == paid[at]
+      expect holder.due.units == due and holder.credit?.units == credit
+      expect holder.overbilled?.units == excess - credit
+      paid[at] += due - credit
+      total += due
+      total_credit += credit
+    }
+
+    expect actual.total.units == total and actual.total_credit?.units == total_credit
+  }
+}
+
+test "however a run was staged or corrected, a final invoice brings it to a single one" (
+  history: History,
+) {
+  last = to_runs(history).last() else panic("there are five")
+  records = last.earlier_invoices + [record_of(last)]
+  closing = record_of(Run { ..last, invoice: Stage { number: "last" }, earlier_invoices: records })
+  single = invoice.calculate(Run { ..last, invoice: none, earlier_invoices: [] })
+  for at, holder in single.holders {
+    entries = (records + [closing]).map(record => record.holders[at])
+    expect entries.sum(entry => entry.billed.units - entry.credited.units) == holder.due.units
+    expect entries.all(entry => entry.billed == 0 or entry.credited == 0)
+  }
+}
+
+test "invoicing again with nothing changed bills and credits nothing" (history: History) {
+  for run in to_runs(history) {
+    again = invoice.calculate(Run {
+      ..run,
+      invoice: Stage { number: "again", through: run.through() },
+      earlier_invoices: run.earlier_invoices + [record_of(run)],
+    })
+
+    expect again.total == 0 and again.total_credit == 0
+  }
 }

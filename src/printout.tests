@@ -1,4 +1,4 @@
-import ./model { Plan }
+import ./model { History, Plan }
 import ./money { Quantity }
 import ./run { Agreement, Cost, Entry, Evening, Fee, FeeKind, Holder, Record, Run, Stage }
 import ./running_time { RunningTime }
@@ -10,8 +10,7 @@ fn printed_amount(line: Str) -> Amount? {
   Amount.read((try rest).trim().replace(",", ""))
 }
 
-test "the printed lines add up to each holder's share, and the shares to the total" (plan: Plan) {
-  bill = invoice.calculate(model.to_run(plan))
+fn expect_lines_add_up(bill: Invoice) {
   (_, holders) = render(bill).cut_text("RIGHTS HOLDERS")
   var subtotal: Amount = 0, shares = List<Amount>(), totals = List<Amount>()
   for line in (holders else panic("the heading is printed")).lines() {
@@ -29,6 +28,14 @@ test "the printed lines add up to each holder's share, and the shares to the tot
 
   expect shares.map(share => share.units) == bill.holders.map(holder => holder.due.units)
   expect totals == [shares.sum()]
+}
+
+test "the printed lines add up to each holder's share, and the shares to the total" (plan: Plan) {
+  expect_lines_add_up(invoice.calculate(model.to_run(plan)))
+}
+
+test "they add up at every stage too" (history: History) {
+  for run in model.to_runs(history) { expect_lines_add_up(invoice.calculate(run)) }
 }
 
 test "a work that wasn't performed says so, and a round percent keeps its zeros" {
@@ -295,4 +302,28 @@ test "a credit brings a holder's lines back to zero, and has its own total" {
     == ["Owed to date: 400.00", "Billed before -500.00", "Credit to the company 100.00", "Due 0.00"]
   expect render(bill).lines().last_items(2).map(line => unpadded(line))
     == ["TOTAL DUE, USD 0.00", "TOTAL CREDIT, USD 100.00"]
+}
+
+fn expected_amount(label: Str, amount: Money?) -> List<Text> {
+  cents = (amount else panic("the invoice has a number")).units
+  if cents == 0 { [] } else { ["{label}{in_figures(cents)}"] }
+}
+
+test "each amount of a staged invoice is shown unless it's zero" (history: History) {
+  starts = ["Holder: ", "Owed", "Billed", "Overbilled", "Credit", "TOTAL CREDIT"]
+  for run in model.to_runs(history) {
+    bill = invoice.calculate(run)
+    var expected = List<Text>()
+    for holder in bill.holders {
+      expected.push("Holder: {holder.holder}")
+      expected.append(expected_amount("Owed to date: ", holder.owed_to_date))
+      expected.append(expected_amount("Billed before -", holder.billed_before))
+      expected.append(expected_amount("Overbilled, carried forward ", holder.overbilled))
+      expected.append(expected_amount("Credit to the company ", holder.credit))
+    }
+
+    expected.append(expected_amount("TOTAL CREDIT, USD ", bill.total_credit))
+    lines = render(bill).lines().map(line => unpadded(line))
+    expect lines.filter(line => starts.any(start => line.starts_with(start))) == expected
+  }
 }
