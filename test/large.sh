@@ -34,3 +34,20 @@ grep -qF '"total": 1470000.00' out
 }
 END
 grep -q '^TOTAL DUE, USD  *92,233,720,368,547,758\.07$' out
+
+# The long run again, after 1,000 invoices that each billed every holder 5.00. Each is owed 4,900.00,
+# and so is credited 100.00.
+awk 'BEGIN {
+  printf "{\"invoice\": {\"number\": \"last\"}, \"earlier_invoices\": ["
+  for (r = 0; r < 1000; r++) {
+    printf "%s{\"number\": \"%d\", \"through\": \"2027-03-01\", \"holders\": [", (r ? "," : ""), r
+    for (w = 0; w < 300; w++) printf "%s{\"name\": \"H%d\", \"billed\": 5}", (w ? "," : ""), w
+    printf "]}"
+  }
+  print "],"
+}' > staged.json
+tail -c +2 long.json >> staged.json
+
+"$PROGRAM" staged.json > out
+grep -q '^TOTAL DUE, USD  *0\.00$' out
+grep -q '^TOTAL CREDIT, USD  *30,000\.00$' out

@@ -9,7 +9,7 @@ stet add "$library" local/royalties
 
 cat > src/caller.stet <<'END'
 import time
-import local/royalties { Agreement, Evening, Holder, Problem, Run, RunningTime }
+import local/royalties { Agreement, Evening, Holder, Problem, Run, RunningTime, Stage }
 
 fn run_of(title: royalties.Name) -> Run {
   date = time.Date { year: 2027, month: 3, day: 5 }
@@ -35,6 +35,21 @@ test "a caller can tell why a run was refused" {
   var run = run_of("Dawn")
   run.holders[0].agreements = [Agreement { work: "Dawn", role: :composer }]
   expect royalties.calculate(run) fails Problem.agreement_without_terms("Ines Varga", "Dawn", :composer)
+}
+
+test "a caller can bill in stages" {
+  through = time.Date { year: 2027, month: 3, day: 31 }
+  var run = Run { ..run_of("Dawn"), invoice: Stage { number: "1", through } }
+  record: royalties.Record = royalties.calculate(run).record else panic("it has a number")
+  expect record.holders == [royalties.Entry { name: "Ines Varga", billed: 200 }]
+
+  run.earlier_invoices.push(record)
+  expect royalties.calculate(run) fails Problem.repeated_invoice_number("1")
+
+  run.invoice = Stage { number: "2" }
+  run.evenings[0].receipts = 5000
+  bill = royalties.calculate(run)
+  expect bill.total == 0 and bill.total_credit == 50
 }
 END
 stet test src/caller.stet
