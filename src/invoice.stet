@@ -1,9 +1,10 @@
 // Turns a run into an invoice. The library and the command both call `calculate`.
 import json { Json }
+import time
 import ./box_office { Settlement }
 import ./ledger
 import ./money { Money }
-import ./run { Entry, Evening, Name, Record, Run }
+import ./run { Entry, Evening, Holder, Name, Record, Run, Stage }
 import ./statement { Statement }
 import ./validation
 
@@ -20,29 +21,79 @@ pub data Invoice is Json {
 
 // The evenings that the invoice is for.
 pub spec fn covered(run: Run) -> [Evening] {
-  run.evenings.filter(evening => not (run.through() is some(last) and evening.date > last))
+  last = run.through() else return run.evenings
+  run.evenings.filter(evening => evening.date <= last)
 }
 
 pub spec fn costs_fit(run: Run) -> Bool {
   every evening in run.evenings { money.fits(box_office.permitted_cents(evening, run)) }
 }
 
-// Whether each holder's royalties fit, and the invoice's total does too.
+// What a holder is owed to date, less what was billed before. It's negative if too much was.
+pub spec fn cents_outstanding(holder: Holder, run: Run, evenings: [Settlement]) -> Int {
+  statement.cents_owed(holder, evenings, run.is_final()) - ledger.cents_before(holder, run)
+}
+
+pub spec fn cents_due(holder: Holder, run: Run, evenings: [Settlement]) -> Int {
+  max(cents_outstanding(holder, run, evenings), 0)
+}
+
+pub spec fn cents_credit(holder: Holder, run: Run, evenings: [Settlement]) -> Int {
+  if run.is_final() { max(-cents_outstanding(holder, run, evenings), 0) } else { 0 }
+}
+
+// Whether a holder's royalties fit, and what they're owed to date does too.
+pub spec fn share_fits(holder: Holder, run: Run, evenings: [Settlement]) -> Bool {
+  money.fits(statement.cents_earned(holder, evenings, run.is_final()))
+    and money.fits(statement.cents_owed(holder, evenings, run.is_final()))
+}
+
+// Whether each holder's share fits, and the invoice's two totals do too.
 pub spec fn payments_fit(run: Run, evenings: [Settlement]) -> Bool {
-  every holder in run.holders {
-    money.fits(statement.cents_earned(holder, evenings, run.is_final()))
-  } and money.fits(run.holders.sum(holder => statement.cents_due(holder, evenings, run.is_final())))
+  every holder in run.holders { share_fits(holder, run, evenings) }
+    and money.fits(run.holders.sum(holder => cents_due(holder, run, evenings)))
+    and money.fits(run.holders.sum(holder => cents_credit(holder, run, evenings)))
+}
+
+pub spec fn is_holders_part(
+  part: Statement,
+  holder: Holder,
+  run: Run,
+  evenings: [Settlement],
+) -> Bool {
+  statement.is_statement(part, holder, evenings, run.is_final())
+    and if run.invoice is none {
+      statement.is_single(part)
+    } else {
+      statement.is_balanced(part, ledger.cents_before(holder, run), run.is_final())
+    }
+}
+
+// Whether the invoice's record and its total credit are those of its statements.
+pub spec fn is_recorded(bill: Invoice, stage: Stage) -> Bool {
+  record = bill.record else return false
+  record.number == stage.number
+    and record.through == stage.through
+    and record.holders.size == bill.holders.size
+    and every i in 0..bill.holders.size {
+      record.holders[i].name == bill.holders[i].holder
+        and record.holders[i].billed == bill.holders[i].due
+        and bill.holders[i].credit == record.holders[i].credited
+    }
+    and bill.total_credit?.units == record.holders.sum(entry => entry.credited.units)
 }
 
 // Fails with a problem.Problem if the run has a mistake in it, or with money.TooLarge.
 pub fn calculate(run: Run) -> Invoice {
   spec has_no_mistakes = validation.is_valid(run)
     and run.evenings.all(evening => box_office.has_known_works(evening, run))
+    and ledger.has_no_excess_credits(run)
   claim if has_no_mistakes { succeeds or fails money.TooLarge {} } else { fails }
 
   // "Too large" is kept for amounts that really don't fit.
   claim if has_no_mistakes {
-    succeeds == (costs_fit(run) and payments_fit(run, settle_evenings(run)))
+    succeeds
+      == (costs_fit(run) and ledger.bills_fit(run) and payments_fit(run, settle_evenings(run)))
   }
 
   claim if fails money.TooLarge {} { has_no_mistakes or not costs_fit(run) }
@@ -59,12 +110,20 @@ pub fn calculate(run: Run) -> Invoice {
 
   claim if succeeds {
     result.holders.size == run.holders.size and every i in 0..run.holders.size {
-      statement.is_statement(result.holders[i], run.holders[i], result.evenings, run.is_final())
+      is_holders_part(result.holders[i], run.holders[i], run, result.evenings)
     }
   }
 
   claim if succeeds {
     result.total.units == result.holders.sum(holder => holder.due.units)
+  }
+
+  claim if succeeds {
+    if run.invoice is some(stage) {
+      is_recorded(result, stage)
+    } else {
+      result.record is none and result.total_credit is none
+    }
   }
 
   // The company is never billed a royalty for a work that's on none of its programs.
@@ -87,26 +146,17 @@ pub fn calculate(run: Run) -> Invoice {
   validation.validate(run)
   evenings = settle_evenings(run)
 
-  // If one holder's share is too large, so is the total.
-  spec all_due = run.holders.sum(holder => statement.cents_due(holder, evenings, run.is_final()))
-  prove every holder in run.holders {
-    0 <= statement.cents_due(holder, evenings, run.is_final()) <= all_due
-  }
-
   prove every settlement in evenings {
     every share in settlement.shares {
       run.evenings.any(evening => evening.program.has(share.work))
     }
   }
 
-  billed_before = ledger.billed_before(run)
-  holders = List.filled_by(run.holders.size, i => {
-    share = statement.draw_up(run.holders[i], evenings, run.is_final())
-    if run.invoice is none { return share }
-    statement.less_billed(share, billed_before[i], run.is_final())
-  })
-
-  prove holders.sum(holder => holder.due.units) == all_due
+  holders = draw_up_statements(run, evenings, ledger.billed_before(run))
+  prove holders.sum(holder => holder.due.units)
+    == run.holders.sum(holder => cents_due(holder, run, evenings))
+  prove holders.sum(holder => (holder.credit else 0).units)
+    == run.holders.sum(holder => cents_credit(holder, run, evenings))
   total = money.total(holders.map(holder => holder.due))
   var bill = Invoice { company: run.company, currency: run.currency, evenings, holders, total }
   if run.invoice is some(stage) {
@@ -116,6 +166,29 @@ pub fn calculate(run: Run) -> Invoice {
   }
 
   bill
+}
+
+fn draw_up_statements(run: Run, evenings: [Settlement], billed_before: [Money]) -> List<Statement> {
+  proved require billed_before.size == run.holders.size and every i in 0..run.holders.size {
+    billed_before[i].units == ledger.cents_before(run.holders[i], run)
+  }
+
+  proved require run.invoice is not none or run.earlier_invoices.is_empty()
+  proved require evenings.all(settlement => box_office.shares_fit(settlement))
+  claim succeeds == every holder in run.holders { share_fits(holder, run, evenings) }
+  claim if succeeds {
+    result.size == run.holders.size and every i in 0..run.holders.size {
+      is_holders_part(result[i], run.holders[i], run, evenings)
+        and result[i].due.units == cents_due(run.holders[i], run, evenings)
+        and (result[i].credit else 0).units == cents_credit(run.holders[i], run, evenings)
+    }
+  }
+
+  List.filled_by(run.holders.size, i => {
+    share = statement.draw_up(run.holders[i], evenings, run.is_final())
+    if run.invoice is none { return share }
+    statement.less_billed(share, billed_before[i], run.is_final())
+  })
 }
 
 fn entry_for(holder: Statement) -> Entry {
@@ -134,6 +207,29 @@ fn settle_evenings(run: Run) -> List<Settlement> {
 
   // Later evenings are settled too, since that's what finds their mistakes.
   var settlements = run.evenings.map(evening => box_office.settle(evening, run))
-  if run.through() is some(last) { settlements.retain(settlement => settlement.date <= last) }
+  if run.through() is some(last) {
+    proof stay_settled(settlements, run.evenings, run, last)
+    settlements.retain(settlement => settlement.date <= last)
+  }
+
   settlements
+}
+
+spec fn are_settled(settlements: [Settlement], evenings: [Evening], run: Run) -> Bool {
+  settlements.size == evenings.size
+    and every i in 0..evenings.size { box_office.is_settled(settlements[i], evenings[i], run) }
+}
+
+// Leaving the later dates out of both lists keeps them in step.
+proof fn stay_settled(settlements: [Settlement], evenings: [Evening], run: Run, last: time.Date) {
+  require are_settled(settlements, evenings, run)
+  claim are_settled(
+    settlements.filter(settlement => settlement.date <= last),
+    evenings.filter(evening => evening.date <= last),
+    run,
+  )
+
+  if evenings.size > 0 {
+    stay_settled(settlements[..evenings.size - 1], evenings[..evenings.size - 1], run, last)
+  }
 }

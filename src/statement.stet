@@ -44,8 +44,27 @@ pub spec fn is_statement(
     and statement.charges.size == holder.fees.size
     and every i in 0..holder.fees.size { is_charge(statement.charges[i], holder.fees[i]) }
     and statement.fees.units == statement.charges.sum(charge => charge.amount.units)
-    and statement.due.units
+    and (statement.owed_to_date else statement.due).units
       == statement.earned.units - statement.advance_deducted.units + statement.fees.units
+}
+
+// Whether this is a statement for a run with no `invoice`, whose whole share is due.
+pub spec fn is_single(statement: Statement) -> Bool {
+  statement.owed_to_date is none
+    and statement.billed_before is none
+    and statement.overbilled is none
+    and statement.credit is none
+}
+
+// Whether the statement sets `before` cents against what's owed to date.
+pub spec fn is_balanced(statement: Statement, before: Int, is_final: Bool) -> Bool {
+  owed = statement.owed_to_date else return false
+  too_much = max(before - owed.units, 0)
+
+  statement.billed_before?.units == before
+    and statement.due.units == max(owed.units - before, 0)
+    and statement.overbilled?.units == if is_final { 0 } else { too_much }
+    and statement.credit?.units == if is_final { too_much } else { 0 }
 }
 
 // The next three are a holder's totals, with no limit on their size.
@@ -57,7 +76,7 @@ spec fn cents_in_fees(holder: Holder) -> Int {
   holder.fees.sum(fee => money.nearest(fee.rate.units * fee.quantity.units, 100))
 }
 
-pub spec fn cents_due(holder: Holder, settlements: [Settlement], is_final: Bool) -> Int {
+pub spec fn cents_owed(holder: Holder, settlements: [Settlement], is_final: Bool) -> Int {
   max(cents_earned(holder, settlements, is_final) - holder.advance.units, 0) + cents_in_fees(holder)
 }
 
@@ -68,11 +87,15 @@ pub fn draw_up(holder: Holder, settlements: [Settlement], is_final: Bool) -> Sta
     fails money.TooLarge {}
   }
 
-  claim if succeeds { result.due.units == cents_due(holder, settlements, is_final) }
+  claim if succeeds { is_single(result) }
+  claim if succeeds {
+    result.due.units == cents_owed(holder, settlements, is_final)
+  }
+
   claim if settlements.all(settlement => box_office.shares_fit(settlement)) {
     succeeds
       == (money.fits(cents_earned(holder, settlements, is_final))
-        and money.fits(cents_due(holder, settlements, is_final)))
+        and money.fits(cents_owed(holder, settlements, is_final)))
   }
 
   // Counting the advance, a holder is paid all that's earned. The company pays nothing twice, and
