@@ -21,7 +21,8 @@ pub data Invoice is Json {
 
 // The evenings that the invoice is for.
 pub spec fn covered(run: Run) -> [Evening] {
-  last = run.through() else return run.evenings
+  stage = run.invoice else return run.evenings
+  last = stage.through else return run.evenings
   run.evenings.filter(evening => evening.date <= last)
 }
 
@@ -126,6 +127,31 @@ pub fn calculate(run: Run) -> Invoice {
     }
   }
 
+  claim if succeeds {
+    result.evenings == settle_evenings(run) and every i in 0..run.holders.size {
+      result.holders[i].due.units == cents_due(run.holders[i], run, result.evenings)
+        and (result.holders[i].credit else 0).units
+          == cents_credit(run.holders[i], run, result.evenings)
+    }
+  }
+
+  // An interim invoice has no evening after its date, and credits nothing.
+  claim if succeeds and run.invoice is some(stage) and stage.through is some(last) {
+    result.evenings.all(evening => evening.date <= last)
+      and result.holders.all(holder => holder.credit == 0)
+  }
+
+  // Nobody is credited more than was billed for them, or both billed and credited.
+  claim if succeeds {
+    every i in 0..run.holders.size {
+      if result.holders[i].credit is some(credit) and credit > 0 {
+        result.holders[i].due == 0
+          and ledger.cents_credited(run.holders[i], run.earlier_invoices) + credit.units
+            <= ledger.cents_billed(run.holders[i], run.earlier_invoices)
+      }
+    }
+  }
+
   // The company is never billed a royalty for a work that's on none of its programs.
   claim if succeeds {
     every holder in result.holders {
@@ -213,6 +239,19 @@ fn settle_evenings(run: Run) -> List<Settlement> {
   }
 
   settlements
+}
+
+// Which invoices came earlier, and this one's number, make no difference to the box office.
+pub proof fn same_box_office(run: Run, other: Run) {
+  require identical(other, Run {
+    ..run,
+    invoice: other.invoice,
+    earlier_invoices: other.earlier_invoices,
+  })
+
+  require other.through() == run.through()
+  require settle_evenings(run) succeeds and settle_evenings(other) succeeds
+  claim settle_evenings(run) == settle_evenings(other)
 }
 
 spec fn are_settled(settlements: [Settlement], evenings: [Evening], run: Run) -> Bool {

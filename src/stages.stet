@@ -1,0 +1,78 @@
+// The rules that compare one invoice of a run with another. These are proved, and never run.
+import ./invoice { calculate }
+import ./ledger
+import ./money
+import ./names
+import ./run { Holder, Name, Record, Run, Stage }
+import ./validation
+
+// After a final invoice, each holder's bills less their credits are what a single invoice gives.
+// The earlier invoices may say anything, so this covers every way to stage or correct a run.
+pub proof fn stages_add_up(run: Run, single: Run, record: Record) {
+  require run.invoice is some(stage) and stage.through is none
+  require identical(single, Run { ..run, invoice: none, earlier_invoices: [] })
+  require calculate(run) succeeds and calculate(run).record == record
+  require calculate(single) succeeds
+  claim every i in 0..run.holders.size {
+    ledger.cents_billed(run.holders[i], run.earlier_invoices + [record])
+        - ledger.cents_credited(run.holders[i], run.earlier_invoices + [record])
+      == calculate(single).holders[i].due.units
+  }
+
+  invoice.same_box_office(run, single)
+  prove every i in 0..run.holders.size {
+    ledger.cents_billed(run.holders[i], [record]) == record.holders[i].billed.units
+      and ledger.cents_credited(run.holders[i], [record]) == record.holders[i].credited.units
+  } by {
+    own_entry(run.holders, record, i)
+  }
+}
+
+// Invoicing again, with the last record added and nothing else changed, bills and credits nothing.
+pub proof fn nothing_is_billed_twice(run: Run, again: Run, record: Record) {
+  require calculate(run) succeeds and calculate(run).record == record
+  require identical(again, Run {
+    ..run,
+    invoice: again.invoice,
+    earlier_invoices: again.earlier_invoices,
+  })
+
+  require again.through() == run.through()
+  require is_permutation(again.earlier_invoices, run.earlier_invoices + [record])
+  require calculate(again) succeeds
+  claim every holder in calculate(again).holders { holder.due == 0 and holder.credit == 0 }
+  claim calculate(again).total == 0 and calculate(again).total_credit == 0
+
+  invoice.same_box_office(run, again)
+  prove every i in 0..run.holders.size {
+    ledger.cents_before(run.holders[i], again)
+      == ledger.cents_before(run.holders[i], run)
+        + record.holders[i].billed.units
+        - record.holders[i].credited.units
+  } by {
+    own_entry(run.holders, record, i)
+  }
+}
+
+// An invoice's record has just one entry for each holder.
+proof fn own_entry(holders: [Holder], record: Record, at: Int) {
+  require 0 <= at < holders.size and record.holders.size == holders.size
+  require every i in 0..holders.size { record.holders[i].name == holders[i].name }
+  require validation.are_distinct(holders, holder => names.key(holder.name))
+  claim ledger.cents_billed(holders[at], [record]) == record.holders[at].billed.units
+  claim ledger.cents_credited(holders[at], [record]) == record.holders[at].credited.units
+
+  key = names.key(holders[at].name)
+  sum_differs_at(
+    record.holders,
+    at,
+    entry => if names.key(entry.name) == key { entry.billed.units } else { 0 },
+    _ => 0,
+  )
+  sum_differs_at(
+    record.holders,
+    at,
+    entry => if names.key(entry.name) == key { entry.credited.units } else { 0 },
+    _ => 0,
+  )
+}
