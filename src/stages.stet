@@ -62,13 +62,18 @@ proof fn own_entry(holders: [Holder], record: Record, at: Int) {
   claim ledger.cents_billed(holders[at], [record]) == record.holders[at].billed.units
   claim ledger.cents_credited(holders[at], [record]) == record.holders[at].credited.units
 
+  // In each sum, every term but the holder's own is zero.
   key = names.key(holders[at].name)
+
+  // The bills.
   sum_differs_at(
     record.holders,
     at,
     entry => if names.key(entry.name) == key { entry.billed.units } else { 0 },
     _ => 0,
   )
+
+  // The credits.
   sum_differs_at(
     record.holders,
     at,
