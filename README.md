@@ -3,7 +3,8 @@
 A Stet library that works out what a company owes for a run of notated dances, and a small command
 that drives it. It takes the permitted costs off each evening's receipts, divides the rest among the
 works by running time, pays each agreement the greater of its percentage and its guarantee, deducts
-advances, adds fees, and returns an invoice with each rights holder's share.
+advances, adds fees, and returns an invoice with each rights holder's share. A long run can be
+[billed in stages](#billing-in-stages), and corrected.
 
 [NOTES.md](NOTES.md) has the rules for guarantees, advances and rounding, and any open question.
 
@@ -16,17 +17,21 @@ advances, adds fees, and returns an invoice with each rights holder's share.
 It exits with 1 if the run has a mistake in it, 2 for a wrong option or a file that can't be read,
 and 3 if the invoice can't be written.
 
-A run is one JSON object. [examples/spring.json](examples/spring.json) uses every field. Those in
-brackets here can be left out, and any other is refused.
+A run is one JSON object. [examples/spring.json](examples/spring.json) and
+[examples/correction.json](examples/correction.json) use the fields below. Those in brackets can be
+left out, and any other is refused.
 
 | Object | Fields |
 |-|-|
-| run | `company`, `currency`, [`permitted_costs`]: kinds of cost, `works`: each title with its running time, such as `"28:30"`, `evenings`, `holders` |
+| run | `company`, `currency`, [`permitted_costs`]: kinds of cost, `works`: each title with its running time, such as `"28:30"`, `evenings`, `holders`, [`invoice`], [`earlier_invoices`]: records |
 | evening | `date`, [`label`], `program`: the titles that were performed, `receipts`, [`costs`] |
 | cost | `kind`, `amount` |
 | holder | `name`, [`advance`], [`agreements`], [`fees`] |
 | agreement | `work`, `role`: `choreographer`, `composer` or `notator`, [`percent`], [`guarantee`]: `{"per_evening": 150}` or `{"per_run": 2000}` |
 | fee | `kind`: `score_rental` or `coaching`, `description`, `rate`, [`quantity`] |
+| invoice | `number`: a name, such as `"2027-014"`, [`through`]: a date |
+| record | `number`, [`through`], `holders`: entries |
+| entry | `name`, [`billed`], [`credited`] |
 
 A run has one currency, which is only a label, and every currency is billed to two decimal places.
 So 10% of 1,005 yen is billed as 100.50, and an amount in dinars with three places is refused.
@@ -37,11 +42,77 @@ An agreement needs a percent above 0 or a guarantee, even if its work wasn't per
 is refused. `"guarantee": null` means no guarantee. To record a waived royalty, leave out the
 percent and state a guarantee of 0, as in `"guarantee": {"per_run": 0}`.
 
+## Billing in stages
+
+Keep one growing run. Give it an `invoice` each time you bill it, and add that invoice's `record` to
+`earlier_invoices` before the next. Each holder's share is worked out afresh from the run's start.
+They're due what's owed to date, less what was billed before (their earlier bills less their earlier
+credits), and never below zero.
+
+| | Interim: it has `through` | Final: it has none |
+|-|-|-|
+| Evenings | Those on or before that date. Later ones are only checked for mistakes. | All |
+| A guarantee for the run | Waits. If the work has been performed and is short of it, a note says by how much. | Applies |
+| Evening guarantees, the advance and fees | Apply | Apply |
+| If too much was billed | It's shown as overbilled, since later evenings may absorb it. | It's credited to the company. |
+
+Say that two works of 30:00 share 12,000.00 on the 5th of March, April and May. Ann has 5% of one,
+and an advance of 400.00. Bo has 2% of the other, with a guarantee of 500.00 for the run. The Archive
+rents out a score for 400.00.
+
+1. For March, add `"invoice": {"number": "1", "through": "2027-03-05"}` to the run. Ann's 300.00
+   goes against her advance, and Bo is noted as 380.00 short of the guarantee. With `--json`, the
+   invoice ends with its record:
+
+   ```json
+   "record": {
+     "number": "1",
+     "through": "2027-03-05",
+     "holders": [
+       { "name": "Ann", "billed": 0.00, "credited": 0.00 },
+       { "name": "Bo", "billed": 120.00, "credited": 0.00 },
+       { "name": "The Archive", "billed": 400.00, "credited": 0.00 }
+     ]
+   }
+   ```
+2. For April, copy that record unchanged into the list `earlier_invoices`, and change `invoice` to
+   `{"number": "2", "through": "2027-04-30"}`. The advance and the rental aren't repeated.
+3. After May, add the record of "2", and change `invoice` to `{"number": "3"}`. That's final, so Bo's
+   360.00 is raised to the guarantee. The three come to 1,400.00, as a single invoice would.
+4. Then May's receipts turn out to be 8,000.00, and the Archive is owed 50.00 for coaching. Correct
+   the run itself, leave the old records as they are, add that of "3", and make another final
+   invoice, "4". That run is [examples/correction.json](examples/correction.json), and its invoice is
+   [examples/correction.txt](examples/correction.txt).
+
+| Invoice | Ann | Bo | The Archive | Total due | Total credit |
+|-|-:|-:|-:|-:|-:|
+| 1, interim | 0.00 | 120.00 | 400.00 | 520.00 | |
+| 2, interim | 200.00 | 120.00 | 0.00 | 320.00 | |
+| 3, final | 300.00 | 260.00 | 0.00 | 560.00 | |
+| 4, final | a credit of 100.00 | 0.00 | 50.00 | 50.00 | 100.00 |
+
+Credits never come off the total due or another holder's share. In JSON, each holder has
+`owed_to_date`, `billed_before`, `overbilled` and `credit`, and the invoice has `total_credit` and
+`record`. A run with no `invoice` gets none of those six.
+
+These are refused:
+
+- earlier invoices without `invoice`
+- a number that's used twice, counting this invoice's
+- a record's holder who isn't in the run, or is in that record twice
+- a holder whose earlier credits add up to more than their earlier bills
+- an interim invoice after a final one
+- a `through` before an earlier invoice's (the same date is fine)
+
+So if someone was billed for by mistake, keep their name in `holders` and remove their agreements and
+fees. The next final invoice credits it all. Nothing is remembered between invoices, so whatever was
+on a record that you leave out is billed again.
+
 ## When two names are the same
 
-Kinds of cost are matched, and repeated holders, listed titles and labels are found, without regard
-to case, spacing, invisible characters or how an accent was typed. Turkish ı and İ count as i, and
-each of these groups counts as one mark:
+Kinds of cost and a record's holders are matched, and repeated holders, listed titles, labels and
+invoice numbers are found, without regard to case, spacing, invisible characters or how an accent was
+typed. Turkish ı and İ count as i, and each of these groups counts as one mark:
 
 - apostrophes: U+0027, U+2018, U+2019 and U+02BC
 - double quotes: U+0022, U+201C and U+201D
@@ -59,7 +130,9 @@ listed one, the refusal gives the listed title and says that it's typed differen
 Add this folder to your project with `stet add DIR local/royalties`. [royalties.stet](royalties.stet)
 lists what you can use. Build a `Run` (src/run.stet has its fields) and pass it to `calculate`. That
 does no input or output, and fails with `TooLarge` or a `Problem`, which has a case for each mistake
-(src/problem.stet). `render` lays out the result.
+(src/problem.stet). `render` lays out the result. To bill in stages, set the run's `invoice` to a
+`Stage`, and push each invoice's `record` onto its `earlier_invoices`. The six fields above are
+optionals, which are none if the run has no `invoice`.
 
 ```stet
 import time
@@ -87,6 +160,8 @@ test "five percent of three quarters of the house" {
 
 For every invoice that `invoice.calculate` returns:
 
+- It covers all of the run's evenings, or if it's interim, just those on or before its date. The next
+  five points are about those.
 - A cost is deducted if its kind is permitted, and otherwise it's listed as not permitted. None is
   dropped or counted twice.
 - An evening's receipts, less its permitted costs, are divided exactly among all the works on its
@@ -96,19 +171,32 @@ For every invoice that `invoice.calculate` returns:
   a place on the program never gets less than a shorter one on the same evening.
 - An agreement earns on the evenings when its work was performed, and on no others.
 - It earns the greater of its percentage and its guarantee, by the evening or by the run as agreed.
+  On an interim invoice, one with a guarantee for the run earns just its percentage.
 - A holder's advance is deducted once, from royalties only, and never by more than they come to.
-- A holder's share is royalties, less the advance, plus fees, and the total is the sum of the shares.
-  Percentages and fees are rounded to the nearest cent, with a half going up.
+- A holder's share is royalties, less the advance, plus fees. Percentages and fees are rounded to the
+  nearest cent, with a half going up.
+- A holder is due their share less what was billed before, and never below zero. Any excess is shown
+  as overbilled on an interim invoice, and credited on a final one. The total is the sum of what's
+  due, the total credit is the sum of the credits, and the record has each holder's two amounts.
+- Nobody is credited more than was billed for them, or both billed and credited.
 - The run had no repeated work, evening, holder or agreement, no unlisted title, no work whose
-  percents add up to over 100, and no agreement with neither a percent above 0 nor a guarantee.
+  percents add up to over 100, and no agreement with neither a percent above 0 nor a guarantee. It
+  had none of the six mistakes under "Billing in stages" either.
+
+And for any two invoices that it returns (src/stages.stet):
+
+- After a final invoice, each holder's bills less their credits are exactly what a single invoice for
+  the run gives them, whatever the earlier invoices were.
+- Invoicing again under a new number, with the last record added and nothing else changed, bills and
+  credits nothing.
 
 A run with none of those mistakes is refused only as too large, and only if one of these really is
-above 92,233,720,368,547,758.07: an evening's permitted costs, a holder's royalties before the
-advance, or the invoice's total.
+above 92,233,720,368,547,758.07: any evening's permitted costs, a holder's royalties before the
+advance, what they're owed to date, the sum of their earlier bills, the total due or the total credit.
 
 The proofs start at a `Run` and stop at an `Invoice`, and they cover calls that finish without
-running out of memory. They take two kinds of cost, or two names, to be the same when `names.key`
-says so, and that function is only tested.
+running out of memory. They take two kinds of cost, two names or two invoice numbers to be the same
+when `names.key` says so, and that function is only tested.
 
 ## What's only tested
 
@@ -119,9 +207,11 @@ says so, and that function is only tested.
 - Reading JSON and running times. That includes refusing an unknown field, a field or a title that's
   given twice, and a guarantee with both `per_evening` and `per_run`.
 - Which mistake a refusal names, which listed title it gives, the error messages and the exit codes.
-- The printed and JSON invoices. The printed box office, royalties, advances, fees and totals are
-  checked on generated runs. The layout is checked on one example.
+- The printed and JSON invoices, and that a record reads back from JSON. The printed box office,
+  royalties, advances, fees, earlier bills, credits and totals are checked on generated runs. The
+  layout, and the note that a guarantee is short, are checked on examples.
 
-Whole invoices are also compared with a plain model, on generated runs. The time taken grows with
-agreements times the number of evenings and works: 10,000 evenings of 300 works with 900 agreements
-take about a quarter of a second.
+Whole invoices are also compared with a plain model, on generated runs and on generated series of
+stages and corrections. The time taken grows with agreements times the number of evenings and works:
+10,000 evenings of 300 works with 900 agreements take about a quarter of a second. Earlier invoices
+add about a second for each million entries.

@@ -29,6 +29,15 @@ test "the example is printed for people to read" with scenarios {
   })
 }
 
+const correction: Str = embed "../examples/correction.json"
+const correction_invoice: Str = embed "../examples/correction.txt"
+
+test "so is the example of a correction" with scenarios {
+  with_tool(() => {
+    expect run_command("", input: correction) == CommandResult { stdout: correction_invoice }
+  })
+}
+
 test "a missing file exits with 2" with scenarios {
   with_tool(() => {
     expect run_command("x")
