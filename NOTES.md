@@ -1,7 +1,10 @@
 # Notes
 
 ## Open questions
-None.
+- Should a final invoice hold over an amount that's below `minimum_bill`? The ticket that added the
+  minimum makes no exception for one. But no invoice need follow it, so the holder might never be
+  paid, which would break rule 10. For now that rule stands, and a final invoice bills all that's
+  outstanding, however small.
 
 ## Rules that must always hold
 1. An evening's receipts, less only the permitted costs, are divided among its works to the cent, by
@@ -11,8 +14,8 @@ None.
    Only a guarantee for the run waits, and only until the final invoice.
 4. An advance is deducted once, and never leaves a holder owing money.
 5. The invoice's total is exactly what its holders are due. Each is due their share (royalties, less
-   the advance, plus fees) less what was billed before, and never below zero. Credits have their own
-   total, and never reduce the total due or another holder's share.
+   the advance, plus fees) less what was billed before and what's held over, and never below zero.
+   Credits have their own total, and never reduce the total due or another holder's share.
 6. Nobody is billed twice for an evening or an agreement, and nobody goes unpaid over a misspelled
    title.
 7. Which apostrophe, quote or hyphen was typed never gets anyone paid twice, or leaves a permitted
@@ -25,6 +28,9 @@ None.
 11. Nothing is billed twice: invoicing again under a new number, with the last record added and
     nothing else changed, bills and credits nothing.
 12. Nobody is credited more than was billed for them, or both billed and credited on one invoice.
+13. A holder's amount is billed whole or held over whole, and what's held over is never recorded as
+    billed.
+14. Holding over one holder's amount never changes what another is due or credited.
 
 ## Other rules
 - A `per_evening` guarantee is compared evening by evening, so a full house doesn't offset an empty
@@ -47,7 +53,8 @@ None.
   and can't be negative. Nothing is rounded on the way in.
 - An amount or a total above 92,233,720,368,547,758.07 is refused. That includes a holder's
   royalties before the advance comes off, what they're owed to date, the sum of their earlier bills,
-  and the total credit. It also includes the permitted costs of an evening after `through`.
+  the total credit and the total held over. It also includes the permitted costs of an evening after
+  `through`.
 - A cost whose kind isn't permitted isn't deducted, and is shown on the invoice as such.
 - A name with nothing in it to see is refused as blank.
 - A field that's given twice is refused, and so is a guarantee with both `per_evening` and `per_run`.
@@ -62,3 +69,5 @@ None.
 - Records have no order, so a holder's credits are compared with their bills only in total, and the
   records' dates only with this invoice's. A record may both bill and credit one holder.
 - An invoice's own record spells each name as the run does.
+- An evening's guarantee is owed at once, but it can be held over like any other royalty.
+- A `minimum_bill` is checked even if the run has no `invoice`. One that's `null` is the same as none.
