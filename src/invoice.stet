@@ -14,9 +14,10 @@ pub data Invoice is Json {
   evenings: List<Settlement>,  // Evenings and holders are in the order in which they were entered.
   holders: List<Statement>,
   total: Money,  // What's due. Credits don't come off it.
-  // These two are there only if the run has an `invoice`.
+  // These three are there only if the run has an `invoice`.
   total_credit: Money? = none,
-  record: Record? = none,  // For the `earlier_invoices` of the next one.
+  total_held_over: Money? = none,  // This needs a `minimum_bill` too.
+  record: Record? = none,          // For the `earlier_invoices` of the next one.
 }
 
 // The evenings that the invoice is for.
@@ -188,6 +189,10 @@ pub fn calculate(run: Run) -> Invoice {
   if run.invoice is some(stage) {
     entries = bill.holders.map(holder => entry_for(holder))
     bill.total_credit = money.total(entries.map(entry => entry.credited))
+    if run.minimum_bill is not none {
+      bill.total_held_over = money.total(bill.holders.map(holder => holder.held_over else 0))
+    }
+
     bill.record = Record { number: stage.number, through: stage.through, holders: entries }
   }
 
@@ -213,7 +218,9 @@ fn draw_up_statements(run: Run, evenings: [Settlement], billed_before: [Money]) 
   List.filled_by(run.holders.size, i => {
     share = statement.draw_up(run.holders[i], evenings, run.is_final())
     if run.invoice is none { return share }
-    statement.less_billed(share, billed_before[i], run.is_final())
+    balance = statement.less_billed(share, billed_before[i], run.is_final())
+    minimum = run.minimum_bill else return balance
+    statement.less_held_over(balance, minimum, run.is_final())
   })
 }
 

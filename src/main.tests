@@ -2,7 +2,7 @@
 import server/scenarios { CommandResult, run_command, start_command }
 import ./model { History, Plan }
 import ./run { Entry, Record }
-import ./samples { final, interim, monthly_records, premiere, three_months }
+import ./samples { final, interim, monthly_records, premiere, three_months, with_minimum }
 
 const spring: Str = embed "../examples/spring.json"
 const spring_invoice: Str = embed "../examples/spring.txt"
@@ -237,5 +237,35 @@ test "a record goes back in as it came out, and a record's amounts are 0 if left
       field => ines.at(field).json()
     ) == ["250.00", "100.00", "0.00", "0.00", "150.00"]
     expect second.at("total").json() == "170.00" and second.at("total_credit").json() == "0.00"
+  })
+}
+
+test "a minimum bill is checked like any other amount, with or without an invoice" with scenarios {
+  (minimum, message) =
+    each(("-1", "must be at least 0"), ("10.005", "must have at most 2 digits after the point"))
+  stage = each("", `, "invoice": { "number": "1", "through": "2027-03-05" }`)
+  expect_refused(spring_with("\"minimum_bill\": {minimum}{stage}"), "\"minimum_bill\": {message}")
+}
+
+test "what's held over is in the JSON, even if it's zero" with scenarios {
+  (stage, held) = each((interim("1", "2027-03-31"), "120.00"), (final("1"), "0.00"))
+  with_tool(() => {
+    bill = json.parse(run_command("--json", input: json.encode(with_minimum(150, stage))).stdout)
+    expect bill.at("holders").items().map(holder => holder.at("held_over").json())
+      == ["0.00", held, "0.00"]
+    expect bill.at("total_held_over").json() == held
+  })
+}
+
+test "it's there only if the run has both an invoice and a minimum" with scenarios {
+  input = each(
+    json.encode(with_minimum(1000, none)),
+    json.encode(three_months(interim("1", "2027-03-31"))),
+    spring_with(`"invoice": { "number": "1" }, "minimum_bill": null`),
+  )
+
+  with_tool(() => {
+    outcome = run_command("--json", input: input)
+    expect outcome.exit_code == 0 and not outcome.stdout.contains("held_over")
   })
 }

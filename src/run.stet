@@ -16,6 +16,8 @@ pub data Run is Json {
   holders: List<Holder>,
   invoice: Stage? = none,  // Without this, the whole run is billed on a single invoice.
   earlier_invoices: List<Record> = [],  // In any order.
+  // An interim invoice holds over a holder's amount that's below this.
+  minimum_bill: Money? = none,
 }
 
 // The last date that an interim invoice covers. Any other invoice covers the whole run.

@@ -85,3 +85,8 @@ pub fn monthly_records(count: Size) -> List<Record> {
 
   records
 }
+
+// Those months again, with a minimum bill.
+pub fn with_minimum(minimum: Money, take stage: Stage?, take records: List<Record> = []) -> Run {
+  Run { ..three_months(stage, records), minimum_bill: minimum }
+}

@@ -19,6 +19,8 @@ pub data Statement {
   billed_before: Money? = none,  // Earlier bills, less earlier credits.
   overbilled: Money? = none,     // How much too much that was, on an interim invoice.
   credit: Money? = none,         // The same on a final invoice, which gives it back to the company.
+  // This is there only if the run has a `minimum_bill` too.
+  held_over: Money? = none,      // What would be due, but is too small to bill yet.
   due: Money,
 }
 
@@ -144,4 +146,12 @@ pub fn less_billed(take share: Statement, billed_before: Money, is_final: Bool) 
     credit: if is_final { too_much } else { 0 },
     due: money.excess(owed, billed_before),
   }
+}
+
+// Leaves what's due for a later invoice, if it's below the minimum. A final invoice bills it
+// anyway, since there may never be another.
+pub fn less_held_over(take balance: Statement, minimum: Money, is_final: Bool) -> Statement {
+  due = balance.due
+  if is_final or due >= minimum { return Statement { ..balance, held_over: 0 } }
+  Statement { ..balance, held_over: due, due: 0 }
 }
