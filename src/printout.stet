@@ -23,6 +23,7 @@ pub fn render(bill: Invoice) -> Text {
   page.add_note("")
   page.add_line("TOTAL DUE, {bill.currency}", bill.total)
   page.add_unless_zero("TOTAL CREDIT, {bill.currency}", bill.total_credit)
+  page.add_unless_zero("TOTAL HELD OVER, {bill.currency}", bill.total_held_over)
 
   // The table also replaces any control characters in names, so all text has to go through it.
   unicode.format_table(page.rows, [:left, :right])
@@ -70,6 +71,7 @@ fn Page.add_balance(edit self, holder: Statement) {
   if holder.billed_before is some(billed) and billed > 0 { @add_line("  Billed before", -billed) }
   @add_unless_zero("  Overbilled, carried forward", holder.overbilled)
   @add_unless_zero("  Credit to the company", holder.credit)
+  if holder.held_over is some(held) and held > 0 { @add_line("  Held over", -held) }
 }
 
 fn Page.add_royalty(edit self, royalty: Royalty) {

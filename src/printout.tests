@@ -2,7 +2,7 @@ import ./model { History, Plan }
 import ./money { Quantity }
 import ./run { Agreement, Cost, Entry, Evening, Fee, FeeKind, Holder, Record, Run, Stage }
 import ./running_time { RunningTime }
-import ./samples { evening, final, interim, monthly_records, season, three_months }
+import ./samples { evening, final, interim, monthly_records, season, three_months, with_minimum }
 
 // The amount in a line's right-hand column, if it has one.
 fn printed_amount(line: Str) -> Amount? {
@@ -224,9 +224,14 @@ fn lines_with(field: Field, name: Name, is_final: Bool) -> List<Text> {
     fees: [Fee { kind: :coaching, description: entered[Int(Field.description)], rate: 85 }],
   }
 
+  archive = Holder {
+    name: "Archive",
+    fees: [Fee { kind: :score_rental, description: "Gale", rate: 5 }],
+  }
+
   night = Evening { ..evening(1, [title], 1000), label: entered[Int(Field.label)], costs }
   var run = Run {
-    ..season([night], [holder]),
+    ..season([night], [holder, archive]),
     company: entered[Int(Field.company)],
     currency: entered[Int(Field.currency)],
     invoice: Stage {
@@ -240,6 +245,7 @@ fn lines_with(field: Field, name: Name, is_final: Bool) -> List<Text> {
         holders: [Entry { name: holder.name, billed: 99 }],
       },
     ],
+    minimum_bill: 10,
   }
 
   run.works[title] = RunningTime { seconds: 60 }
@@ -326,4 +332,20 @@ test "each amount of a staged invoice is shown unless it's zero" (history: Histo
     lines = render(bill).lines().map(line => unpadded(line))
     expect lines.filter(line => starts.any(start => line.starts_with(start))) == expected
   }
+}
+
+test "what's held over brings a holder's lines to zero, and its total comes last" {
+  bill = invoice.calculate(with_minimum(150, interim("1", "2027-03-31")))
+  expect section(bill, "so far: 380.00", "Holder: The Archive")
+    == ["Owed to date: 120.00", "Held over -120.00", "Due 0.00"]
+  expect render(bill).lines().last_items(2).map(line => unpadded(line))
+    == ["TOTAL DUE, USD 400.00", "TOTAL HELD OVER, USD 120.00"]
+}
+
+test "an invoice that holds nothing over is printed as if there were no minimum" {
+  first = samples.record_of(with_minimum(150, interim("1", "2027-03-31")))
+  stage = each(interim("2", "2027-04-30"), final("2"))
+  text = render(invoice.calculate(with_minimum(150, stage, [first])))
+  expect not text.lower_ascii().contains("held over")
+  expect text == render(invoice.calculate(three_months(stage, [first])))
 }
