@@ -195,13 +195,22 @@ test "the order in which evenings, holders and agreements are entered changes no
 
 type Days = Int where 0 <= it <= 3
 
+// A minimum bill can be more than several fees together, so that there's often something to hold.
+type Minimum = Int where 0 <= it <= 10_000_000
+
 // One invoice of several. A correction may change anything about the run but who its holders are.
-data Round { correction: Plan?, days_later: Days, is_final: Bool, reverses_records: Bool }
+data Round {
+  correction: Plan?,
+  days_later: Days,
+  is_final: Bool,
+  reverses_records: Bool,
+  minimum: Minimum?,
+}
 
 pub data History { plan: Plan, rounds: [Round; 5] }
 
 // What's entered for one invoice. `last_day` is a day in March, if the invoice is interim.
-data Billing { plan: Plan, last_day: Int?, run: Run }
+data Billing { plan: Plan, last_day: Int?, minimum: Minimum?, run: Run }
 
 // The evenings aren't in the order of their dates, and some share one.
 fn day_of_night(at: Int) -> Int { 2 + at * 3 % 5 }
@@ -220,9 +229,10 @@ fn to_billings(history: History) -> List<Billing> {
     last_day: Int? = if is_final { none } else { day }
     stage = Stage { number: "{number}", through: last_day.map(last => march(last)) }
     var run = Run { ..to_run(plan), invoice: stage, earlier_invoices: records }
+    run.minimum_bill = round.minimum.map(cents => Amount.units(cents))
     for at, edit evening in run.evenings { evening.date = march(day_of_night(at)) }
     records.push(record_of(run))
-    billings.push(Billing { plan, last_day, run })
+    billings.push(Billing { plan, last_day, minimum: round.minimum, run })
   }
 
   billings
@@ -244,10 +254,13 @@ test "each invoice of a run that's billed in stages matches the model" (history:
   var paid = [0, 0]
   for billing in to_billings(history) {
     actual = invoice.calculate(billing.run)
-    var total = 0, total_credit = 0
+    var total = 0, total_credit = 0, total_held = 0
     for at, person in Person.all {
       owed = model_owed(billing, person)
-      due = max(owed - paid[at], 0)
+      unpaid = max(owed - paid[at], 0)
+      is_small = billing.minimum is some(minimum) and unpaid < minimum
+      held = if is_small and billing.last_day is not none { unpaid } else { 0 }
+      due = unpaid - held
       excess = max(paid[at] - owed, 0)
       credit = if billing.last_day is none { excess } else { 0 }
 
@@ -255,12 +268,15 @@ test "each invoice of a run that's billed in stages matches the model" (history:
       expect holder.owed_to_date?.units == owed and holder.billed_before?.units == paid[at]
       expect holder.due.units == due and holder.credit?.units == credit
       expect holder.overbilled?.units == excess - credit
+      expect holder.held_over?.units == billing.minimum.map(_ => held)
       paid[at] += due - credit
       total += due
       total_credit += credit
+      total_held += held
     }
 
     expect actual.total.units == total and actual.total_credit?.units == total_credit
+    expect actual.total_held_over?.units == billing.minimum.map(_ => total_held)
   }
 }
 
@@ -287,5 +303,16 @@ test "invoicing again with nothing changed bills and credits nothing" (history: 
     })
 
     expect again.total == 0 and again.total_credit == 0
+  }
+}
+
+test "a holder's part of an invoice is the same as if they were the only holder" (
+  history: History,
+) {
+  at = each(0, 1)
+  for run in to_runs(history) {
+    var alone = Run { ..run, holders: [run.holders[at]] }
+    for edit record in alone.earlier_invoices { record.holders = [record.holders[at]] }
+    expect invoice.calculate(alone).holders == [invoice.calculate(run).holders[at]]
   }
 }

@@ -316,9 +316,12 @@ fn expected_amount(label: Str, amount: Money?) -> List<Text> {
 }
 
 test "each amount of a staged invoice is shown unless it's zero" (history: History) {
-  starts = ["Holder: ", "Owed", "Billed", "Overbilled", "Credit", "TOTAL CREDIT"]
+  starts = [
+    "Holder: ", "Owed", "Billed", "Overbilled", "Credit", "Held", "TOTAL CREDIT", "TOTAL HELD",
+  ]
   for run in model.to_runs(history) {
     bill = invoice.calculate(run)
+    has_minimum = run.minimum_bill is not none
     var expected = List<Text>()
     for holder in bill.holders {
       expected.push("Holder: {holder.holder}")
@@ -326,9 +329,16 @@ test "each amount of a staged invoice is shown unless it's zero" (history: Histo
       expected.append(expected_amount("Billed before -", holder.billed_before))
       expected.append(expected_amount("Overbilled, carried forward ", holder.overbilled))
       expected.append(expected_amount("Credit to the company ", holder.credit))
+      if has_minimum {
+        expected.append(expected_amount("Held over -", holder.held_over))
+      }
     }
 
     expected.append(expected_amount("TOTAL CREDIT, USD ", bill.total_credit))
+    if has_minimum {
+      expected.append(expected_amount("TOTAL HELD OVER, USD ", bill.total_held_over))
+    }
+
     lines = render(bill).lines().map(line => unpadded(line))
     expect lines.filter(line => starts.any(start => line.starts_with(start))) == expected
   }
