@@ -36,8 +36,14 @@ pub spec fn cents_outstanding(holder: Holder, run: Run, evenings: [Settlement]) 
   statement.cents_owed(holder, evenings, run.is_final()) - ledger.cents_before(holder, run)
 }
 
+pub spec fn cents_held_over(holder: Holder, run: Run, evenings: [Settlement]) -> Int {
+  minimum = run.minimum_bill else return 0
+  outstanding = cents_outstanding(holder, run, evenings)
+  if not run.is_final() and 0 < outstanding < minimum.units { outstanding } else { 0 }
+}
+
 pub spec fn cents_due(holder: Holder, run: Run, evenings: [Settlement]) -> Int {
-  max(cents_outstanding(holder, run, evenings), 0)
+  max(cents_outstanding(holder, run, evenings), 0) - cents_held_over(holder, run, evenings)
 }
 
 pub spec fn cents_credit(holder: Holder, run: Run, evenings: [Settlement]) -> Int {
@@ -50,11 +56,12 @@ pub spec fn share_fits(holder: Holder, run: Run, evenings: [Settlement]) -> Bool
     and money.fits(statement.cents_owed(holder, evenings, run.is_final()))
 }
 
-// Whether each holder's share fits, and the invoice's two totals do too.
+// Whether each holder's share fits, and the invoice's three totals do too.
 pub spec fn payments_fit(run: Run, evenings: [Settlement]) -> Bool {
   every holder in run.holders { share_fits(holder, run, evenings) }
     and money.fits(run.holders.sum(holder => cents_due(holder, run, evenings)))
     and money.fits(run.holders.sum(holder => cents_credit(holder, run, evenings)))
+    and money.fits(run.holders.sum(holder => cents_held_over(holder, run, evenings)))
 }
 
 pub spec fn is_holders_part(
@@ -64,10 +71,12 @@ pub spec fn is_holders_part(
   evenings: [Settlement],
 ) -> Bool {
   statement.is_statement(part, holder, evenings, run.is_final())
+    and (part.held_over is none) == (run.invoice is none or run.minimum_bill is none)
     and if run.invoice is none {
       statement.is_single(part)
     } else {
       statement.is_balanced(part, ledger.cents_before(holder, run), run.is_final())
+        and part.owed_to_date?.units == statement.cents_owed(holder, evenings, run.is_final())
     }
 }
 
@@ -133,6 +142,28 @@ pub fn calculate(run: Run) -> Invoice {
       result.holders[i].due.units == cents_due(run.holders[i], run, result.evenings)
         and (result.holders[i].credit else 0).units
           == cents_credit(run.holders[i], run, result.evenings)
+        and (result.holders[i].held_over else 0).units
+          == cents_held_over(run.holders[i], run, result.evenings)
+    }
+  }
+
+  claim if succeeds {
+    if run.invoice is none or run.minimum_bill is none {
+      result.total_held_over is none
+    } else {
+      result.total_held_over?.units == result.holders.sum(holder => (holder.held_over else 0).units)
+    }
+  }
+
+  // An amount is held over whole, isn't recorded as billed, and has a later invoice to wait for.
+  claim if succeeds {
+    every i in 0..run.holders.size {
+      if result.holders[i].held_over is some(held) and held > 0 {
+        result.holders[i].due == 0
+          and result.record is some(record)
+          and record.holders[i].billed == 0
+          and record.through is not none
+      }
     }
   }
 
@@ -184,6 +215,8 @@ pub fn calculate(run: Run) -> Invoice {
     == run.holders.sum(holder => cents_due(holder, run, evenings))
   prove holders.sum(holder => (holder.credit else 0).units)
     == run.holders.sum(holder => cents_credit(holder, run, evenings))
+  prove holders.sum(holder => (holder.held_over else 0).units)
+    == run.holders.sum(holder => cents_held_over(holder, run, evenings))
   total = money.total(holders.map(holder => holder.due))
   var bill = Invoice { company: run.company, currency: run.currency, evenings, holders, total }
   if run.invoice is some(stage) {
@@ -212,6 +245,7 @@ fn draw_up_statements(run: Run, evenings: [Settlement], billed_before: [Money]) 
       is_holders_part(result[i], run.holders[i], run, evenings)
         and result[i].due.units == cents_due(run.holders[i], run, evenings)
         and (result[i].credit else 0).units == cents_credit(run.holders[i], run, evenings)
+        and (result[i].held_over else 0).units == cents_held_over(run.holders[i], run, evenings)
     }
   }
 
@@ -248,12 +282,13 @@ fn settle_evenings(run: Run) -> List<Settlement> {
   settlements
 }
 
-// Which invoices came earlier, and this one's number, make no difference to the box office.
+// The earlier invoices, this one's number and the minimum bill don't affect the box office.
 pub proof fn same_box_office(run: Run, other: Run) {
   require identical(other, Run {
     ..run,
     invoice: other.invoice,
     earlier_invoices: other.earlier_invoices,
+    minimum_bill: other.minimum_bill,
   })
 
   require other.through() == run.through()

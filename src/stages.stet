@@ -1,7 +1,7 @@
 // The rules that compare one invoice of a run with another. These are proved, and never run.
 import ./invoice { calculate }
 import ./ledger
-import ./money
+import ./money { Money }
 import ./names
 import ./run { Holder, Name, Record, Run, Stage }
 import ./validation
@@ -52,6 +52,29 @@ pub proof fn nothing_is_billed_twice(run: Run, again: Run, record: Record) {
   } by {
     own_entry(run.holders, record, i)
   }
+}
+
+// All that a minimum bill does to a holder is hold over their own amount, if that's below it.
+// What's held over for anyone else makes no difference.
+pub proof fn holders_are_held_over_separately(run: Run, without: Run, minimum: Money) {
+  require run.minimum_bill == minimum and identical(without, Run { ..run, minimum_bill: none })
+  require calculate(run) succeeds and calculate(without) succeeds
+
+  spec parts = calculate(run).holders
+  spec usual = calculate(without).holders
+  claim every i in 0..run.holders.size {
+    parts[i].credit == usual[i].credit and parts[i].overbilled == usual[i].overbilled
+  }
+
+  claim every i in 0..run.holders.size {
+    if run.is_final() or usual[i].due >= minimum {
+      parts[i].due == usual[i].due
+    } else {
+      parts[i].due == 0 and parts[i].held_over == usual[i].due
+    }
+  }
+
+  invoice.same_box_office(run, without)
 }
 
 // An invoice's record has just one entry for each holder.

@@ -56,6 +56,7 @@ pub spec fn is_single(statement: Statement) -> Bool {
     and statement.billed_before is none
     and statement.overbilled is none
     and statement.credit is none
+    and statement.held_over is none
 }
 
 // Whether the statement sets `before` cents against what's owed to date.
@@ -64,7 +65,7 @@ pub spec fn is_balanced(statement: Statement, before: Int, is_final: Bool) -> Bo
   too_much = max(before - owed.units, 0)
 
   statement.billed_before?.units == before
-    and statement.due.units == max(owed.units - before, 0)
+    and statement.due.units + (statement.held_over else 0).units == max(owed.units - before, 0)
     and statement.overbilled?.units == if is_final { 0 } else { too_much }
     and statement.credit?.units == if is_final { too_much } else { 0 }
 }
