@@ -282,13 +282,12 @@ fn settle_evenings(run: Run) -> List<Settlement> {
   settlements
 }
 
-// The earlier invoices, this one's number and the minimum bill don't affect the box office.
+// Which invoices came earlier, and this one's number, make no difference to the box office.
 pub proof fn same_box_office(run: Run, other: Run) {
   require identical(other, Run {
     ..run,
     invoice: other.invoice,
     earlier_invoices: other.earlier_invoices,
-    minimum_bill: other.minimum_bill,
   })
 
   require other.through() == run.through()

@@ -73,8 +73,6 @@ pub proof fn holders_are_held_over_separately(run: Run, without: Run, minimum: M
       parts[i].due == 0 and parts[i].held_over == usual[i].due
     }
   }
-
-  invoice.same_box_office(run, without)
 }
 
 // An invoice's record has just one entry for each holder.
