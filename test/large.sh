@@ -51,3 +51,12 @@ tail -c +2 long.json >> staged.json
 "$PROGRAM" staged.json > out
 grep -q '^TOTAL DUE, USD  *0\.00$' out
 grep -q '^TOTAL CREDIT, USD  *30,000\.00$' out
+
+# If those invoices billed 4.89 each, an interim one has 10.00 left for every holder, and holds it over.
+sed -e 's/"billed": 5/"billed": 4.89/g' \
+  -e 's/"number": "last"}/"number": "next", "through": "2027-03-01"}, "minimum_bill": 10.01/' \
+  staged.json > small.json
+
+"$PROGRAM" small.json > out
+grep -q '^TOTAL DUE, USD  *0\.00$' out
+grep -q '^TOTAL HELD OVER, USD  *3,000\.00$' out

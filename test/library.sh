@@ -51,5 +51,12 @@ test "a caller can bill in stages" {
   bill = royalties.calculate(run)
   expect bill.total == 0 and bill.total_credit == 50
 }
+
+test "a caller can hold over a small amount" {
+  through = time.Date { year: 2027, month: 3, day: 31 }
+  run = Run { ..run_of("Dawn"), invoice: Stage { number: "1", through }, minimum_bill: 250 }
+  bill = royalties.calculate(run)
+  expect bill.holders[0].held_over == 200 and bill.total_held_over == 200 and bill.total == 0
+}
 END
 stet test src/caller.stet
