@@ -4,7 +4,8 @@ A Stet library that works out what a company owes for a run of notated dances, a
 that drives it. It takes the permitted costs off each evening's receipts, divides the rest among the
 works by running time, pays each agreement the greater of its percentage and its guarantee, deducts
 advances, adds fees, and returns an invoice with each rights holder's share. A long run can be
-[billed in stages](#billing-in-stages), and corrected.
+[billed in stages](#billing-in-stages) and corrected, and small amounts can be
+[held over](#holding-over-small-amounts).
 
 [NOTES.md](NOTES.md) has the rules for guarantees, advances and rounding, and any open question.
 
@@ -18,12 +19,12 @@ It exits with 1 if the run has a mistake in it, 2 for a wrong option or a file t
 and 3 if the invoice can't be written.
 
 A run is one JSON object. [examples/spring.json](examples/spring.json) and
-[examples/correction.json](examples/correction.json) use the fields below. Those in brackets can be
-left out, and any other is refused.
+[examples/correction.json](examples/correction.json) use most of the fields below. Those in brackets
+can be left out, and any other is refused.
 
 | Object | Fields |
 |-|-|
-| run | `company`, `currency`, [`permitted_costs`]: kinds of cost, `works`: each title with its running time, such as `"28:30"`, `evenings`, `holders`, [`invoice`], [`earlier_invoices`]: records |
+| run | `company`, `currency`, [`permitted_costs`]: kinds of cost, `works`: each title with its running time, such as `"28:30"`, `evenings`, `holders`, [`invoice`], [`earlier_invoices`]: records, [`minimum_bill`]: an amount |
 | evening | `date`, [`label`], `program`: the titles that were performed, `receipts`, [`costs`] |
 | cost | `kind`, `amount` |
 | holder | `name`, [`advance`], [`agreements`], [`fees`] |
@@ -55,6 +56,7 @@ credits), and never below zero.
 | A guarantee for the run | Waits. If the work has been performed and is short of it, a note says by how much. | Applies |
 | Evening guarantees, the advance and fees | Apply | Apply |
 | If too much was billed | It's shown as overbilled, since later evenings may absorb it. | It's credited to the company. |
+| An amount below `minimum_bill` | It's [held over](#holding-over-small-amounts). | It's billed. |
 
 Say that two works of 30:00 share 12,000.00 on the 5th of March, April and May. Ann has 5% of one,
 and an advance of 400.00. Bo has 2% of the other, with a guarantee of 500.00 for the run. The Archive
@@ -108,6 +110,38 @@ So if someone was billed for by mistake, keep their name in `holders` and remove
 fees. The next final invoice credits it all. Nothing is remembered between invoices, so whatever was
 on a record that you leave out is billed again.
 
+## Holding over small amounts
+
+Give a run a `minimum_bill` to let small amounts build up. If an interim invoice would bill a holder
+less than that, the whole amount is held over: they're due 0.00, the total due leaves it out, and the
+record has them billed 0.00. It's still owed, so the next invoice picks it up by itself. Exactly the
+minimum is billed.
+
+Each holder is compared separately, with their royalties and fees together, after the advance and what
+was billed before. The minimum doesn't apply to overbilled amounts or credits. **A final invoice holds
+nothing over,** however small, since there may never be another to pick it up.
+
+Add `"minimum_bill": 150.00` to the run above, and invoice "1" holds over Bo's 120.00:
+
+    Holder: Bo
+      Ember, as composer
+        2027-03-05: 2% of 6,000.00                      120.00
+        Short of the run's guarantee so far: 380.00
+      Owed to date: 120.00
+      Held over                                        -120.00
+      Due                                                 0.00
+
+    ...
+
+    TOTAL DUE, USD                                      400.00
+    TOTAL HELD OVER, USD                                120.00
+
+Invoice "2" then bills Bo 240.00. Neither line about holding over is printed when it's zero.
+
+In JSON, each holder has `held_over`, and the invoice has `total_held_over`. They're there only if the
+run has both `invoice` and `minimum_bill`, and on a final invoice they're 0.00. With no `invoice`, a
+minimum changes nothing.
+
 ## When two names are the same
 
 Kinds of cost and a record's holders are matched, and repeated holders, listed titles, labels and
@@ -131,8 +165,9 @@ Add this folder to your project with `stet add DIR local/royalties`. [royalties.
 lists what you can use. Build a `Run` (src/run.stet has its fields) and pass it to `calculate`. That
 does no input or output, and fails with `TooLarge` or a `Problem`, which has a case for each mistake
 (src/problem.stet). `render` lays out the result. To bill in stages, set the run's `invoice` to a
-`Stage`, and push each invoice's `record` onto its `earlier_invoices`. The six fields above are
-optionals, which are none if the run has no `invoice`.
+`Stage`, and push each invoice's `record` onto its `earlier_invoices`. To hold over small amounts,
+set its `minimum_bill` too. The fields that only some invoices have in JSON are optionals, which are
+none on the others.
 
 ```stet
 import time
@@ -175,9 +210,12 @@ For every invoice that `invoice.calculate` returns:
 - A holder's advance is deducted once, from royalties only, and never by more than they come to.
 - A holder's share is royalties, less the advance, plus fees. Percentages and fees are rounded to the
   nearest cent, with a half going up.
-- A holder is due their share less what was billed before, and never below zero. Any excess is shown
-  as overbilled on an interim invoice, and credited on a final one. The total is the sum of what's
-  due, the total credit is the sum of the credits, and the record has each holder's two amounts.
+- A holder is due their share less what was billed before, and never below zero, unless that's held
+  over. Any excess is shown as overbilled on an interim invoice, and credited on a final one.
+- An amount is held over just when the invoice is interim and the amount is below the run's
+  `minimum_bill`. It's held over whole, and the record has that holder billed 0.00.
+- The three totals are the sums of what's due, credited and held over, and the record has what each
+  holder is due and credited.
 - Nobody is credited more than was billed for them, or both billed and credited.
 - The run had no repeated work, evening, holder or agreement, no unlisted title, no work whose
   percents add up to over 100, and no agreement with neither a percent above 0 nor a guarantee. It
@@ -189,10 +227,11 @@ And for any two invoices that it returns (src/stages.stet):
   the run gives them, whatever the earlier invoices were.
 - Invoicing again under a new number, with the last record added and nothing else changed, bills and
   credits nothing.
-
+- If they differ only in that one has a `minimum_bill`, each holder is credited and overbilled the
+  same on both. They're due the same too, unless their own amount is held over.
 A run with none of those mistakes is refused only as too large, and only if one of these really is
 above 92,233,720,368,547,758.07: any evening's permitted costs, a holder's royalties before the
-advance, what they're owed to date, the sum of their earlier bills, the total due or the total credit.
+advance, what they're owed to date, the sum of their earlier bills, or one of the three totals.
 
 The proofs start at a `Run` and stop at an `Invoice`, and they cover calls that finish without
 running out of memory. They take two kinds of cost, two names or two invoice numbers to be the same
@@ -208,8 +247,8 @@ when `names.key` says so, and that function is only tested.
   given twice, and a guarantee with both `per_evening` and `per_run`.
 - Which mistake a refusal names, which listed title it gives, the error messages and the exit codes.
 - The printed and JSON invoices, and that a record reads back from JSON. The printed box office,
-  royalties, advances, fees, earlier bills, credits and totals are checked on generated runs. The
-  layout, and the note that a guarantee is short, are checked on examples.
+  royalties, advances, fees, earlier bills, credits, amounts held over and totals are checked on
+  generated runs. The layout, and the note that a guarantee is short, are checked on examples.
 
 Whole invoices are also compared with a plain model, on generated runs and on generated series of
 stages and corrections. The time taken grows with agreements times the number of evenings and works:
