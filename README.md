@@ -145,16 +145,18 @@ minimum changes nothing.
 ## When two names are the same
 
 Kinds of cost and a record's holders are matched, and repeated holders, listed titles, labels and
-invoice numbers are found, without regard to case, spacing, invisible characters or how an accent was
-typed. Turkish ı and İ count as i, and each of these groups counts as one mark:
+invoice numbers are found, without regard to case, invisible characters or how an accent was typed.
+Spaces at either end are ignored, and any gap between words counts as one space. Turkish ı and İ count
+as i, and each of these groups counts as one mark:
 
 - apostrophes: U+0027, U+2018, U+2019 and U+02BC
 - double quotes: U+0022, U+201C and U+201D
 - hyphens and dashes: U+002D, U+2010 to U+2014, and U+2212
 
 Any other difference makes two names, so both holders are paid, or the cost isn't deducted. "OBrien"
-differs from "O'Brien", and "Ines" from "Inés". Look-alike letters of different alphabets differ
-too, such as a Latin and a Cyrillic A. Names are printed as they were entered.
+differs from "O'Brien", "J.S. Bach" from "J. S. Bach", and "Ines" from "Inés". Look-alike letters of
+different alphabets differ too, such as a Latin and a Cyrillic A. Names are printed as they were
+entered.
 
 A program or an agreement has to spell a title exactly. If its title would count as a repeat of a
 listed one, the refusal gives the listed title and says that it's typed differently.
@@ -193,10 +195,10 @@ test "five percent of three quarters of the house" {
 
 ## What's proved
 
-For every invoice that `invoice.calculate` returns:
+The library and the command share one calculation, `invoice.calculate`. For every invoice it makes:
 
-- It covers all of the run's evenings, or if it's interim, just those on or before its date. The next
-  five points are about those.
+- It covers all of the run's evenings, or if it's interim, just those on or before its date. Only
+  those evenings are divided and earn royalties.
 - A cost is deducted if its kind is permitted, and otherwise it's listed as not permitted. None is
   dropped or counted twice.
 - An evening's receipts, less its permitted costs, are divided exactly among all the works on its
@@ -206,41 +208,55 @@ For every invoice that `invoice.calculate` returns:
   a place on the program never gets less than a shorter one on the same evening.
 - An agreement earns on the evenings when its work was performed, and on no others.
 - It earns the greater of its percentage and its guarantee, by the evening or by the run as agreed.
-  On an interim invoice, one with a guarantee for the run earns just its percentage.
+  A guarantee for the run doesn't apply on an interim invoice, or if the work was never performed.
 - A holder's advance is deducted once, from royalties only, and never by more than they come to.
 - A holder's share is royalties, less the advance, plus fees. Percentages and fees are rounded to the
   nearest cent, with a half going up.
-- A holder is due their share less what was billed before, and never below zero, unless that's held
-  over. Any excess is shown as overbilled on an interim invoice, and credited on a final one.
+- A holder is due their share, less what was billed before and what's held over, and never below
+  zero. If too much was billed, an interim invoice shows that as overbilled, and a final one credits it.
 - An amount is held over just when the invoice is interim and the amount is below the run's
   `minimum_bill`. It's held over whole, and the record has that holder billed 0.00.
 - The three totals are the sums of what's due, credited and held over, and the record has what each
   holder is due and credited.
 - Nobody is credited more than was billed for them, or both billed and credited.
-- The run had no repeated work, evening, holder or agreement, no unlisted title, no work whose
-  percents add up to over 100, and no agreement with neither a percent above 0 nor a guarantee. It
-  had none of the six mistakes under "Billing in stages" either.
 
-And for any two invoices that it returns (src/stages.stet):
+Comparing one invoice with another (src/stages.stet):
 
 - After a final invoice, each holder's bills less their credits are exactly what a single invoice for
   the run gives them, whatever the earlier invoices were.
 - Invoicing again under a new number, with the last record added and nothing else changed, bills and
   credits nothing.
-- If they differ only in that one has a `minimum_bill`, each holder is credited and overbilled the
-  same on both. They're due the same too, unless their own amount is held over.
-A run with none of those mistakes is refused only as too large, and only if one of these really is
-above 92,233,720,368,547,758.07: any evening's permitted costs, a holder's royalties before the
-advance, what they're owed to date, the sum of their earlier bills, or one of the three totals.
+- Adding a `minimum_bill` changes nobody's credit or overbilled amount. It changes what a holder is
+  due only if their own amount is held over.
 
-The proofs start at a `Run` and stop at an `Invoice`, and they cover calls that finish without
-running out of memory. They take two kinds of cost, two names or two invoice numbers to be the same
-when `names.key` says so, and that function is only tested.
+A run is always refused if it has any of these mistakes:
+
+- a work or a holder that's listed twice
+- two evenings with the same date and label
+- two agreements for the same holder, work and role
+- a title that isn't listed in `works`
+- a work whose percents add up to over 100
+- an agreement with neither a percent above 0 nor a guarantee
+- one of the six mistakes under [Billing in stages](#billing-in-stages)
+
+Any other run is refused only as too large, and only if one of these really is above
+92,233,720,368,547,758.07: any evening's permitted costs, a holder's royalties before the advance,
+what they're owed to date, the sum of their earlier bills, or one of the three totals.
+
+All of these proofs have three limits:
+
+- They cover the calculation, if it doesn't run out of memory. Reading a run and printing its invoice
+  are only tested. The command also refuses what it can't read as a run, such as a negative amount.
+- Deciding [when two names are the same](#when-two-names-are-the-same) is only tested. That's how
+  permitted costs, repeats and a holder's earlier bills are found. Someone who's entered under two
+  different names is paid twice.
+- Earlier bills and credits are just those in `earlier_invoices`. Nothing checks that the list is
+  complete, or that it matches what was really sent for this run.
 
 ## What's only tested
 
-- That `names.key` ignores case, spacing, invisible characters and how an accent, an apostrophe, a
-  double quote or a hyphen was typed, and tells other spellings apart.
+- That comparing names (`names.key`) ignores case, extra spaces, invisible characters and how an
+  accent, an apostrophe, a double quote or a hyphen was typed, and tells other spellings apart.
 - That the order of evenings, holders and agreements changes nobody's share.
 - That the command and royalties.stet pass a run to `invoice.calculate`, and its invoice back.
 - Reading JSON and running times. That includes refusing an unknown field, a field or a title that's
@@ -252,5 +268,5 @@ when `names.key` says so, and that function is only tested.
 
 Whole invoices are also compared with a plain model, on generated runs and on generated series of
 stages and corrections. The time taken grows with agreements times the number of evenings and works:
-10,000 evenings of 300 works with 900 agreements take about a quarter of a second. Earlier invoices
-add about a second for each million entries.
+10,000 evenings, each with three of 300 works, and 900 agreements take about a quarter of a second.
+Earlier invoices add about a second for each million entries.
