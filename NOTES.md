@@ -1,11 +1,5 @@
 # Notes
 
-## Open questions
-- Should a final invoice hold over an amount that's below `minimum_bill`? The ticket that added the
-  minimum makes no exception for one. But no invoice need follow it, so the holder might never be
-  paid, which would break rule 10. For now that rule stands, and a final invoice bills all that's
-  outstanding, however small.
-
 ## Rules that must always hold
 1. An evening's receipts, less only the permitted costs, are divided among its works to the cent, by
    running time. A work that owes no royalty takes its share too.
@@ -29,7 +23,7 @@
     nothing else changed, bills and credits nothing.
 12. Nobody is credited more than was billed for them, or both billed and credited on one invoice.
 13. A holder's amount is billed whole or held over whole, and what's held over is never recorded as
-    billed.
+    billed. A final invoice holds nothing over.
 14. Holding over one holder's amount never changes what another is due or credited.
 
 ## Other rules
