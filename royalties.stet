@@ -30,6 +30,7 @@ pub type Fee = entered.Fee
 pub type FeeKind = entered.FeeKind
 pub type Stage = entered.Stage
 pub type Record = entered.Record
+pub type Count = entered.Count
 pub type Entry = entered.Entry
 pub type Name = entered.Name
 pub type RunningTime = running_time.RunningTime

@@ -113,6 +113,12 @@ pub fn calculate(run: Run) -> Invoice {
     result.company == run.company and result.currency == run.currency
   }
 
+  claim if succeeds and result.record is some(record) {
+    record.company == run.company
+      and record.currency == run.currency
+      and record.earlier_count == run.earlier_invoices.size
+  }
+
   claim if succeeds {
     result.evenings.size == covered(run).size and every i in 0..covered(run).size {
       box_office.is_settled(result.evenings[i], covered(run)[i], run)
@@ -226,7 +232,14 @@ pub fn calculate(run: Run) -> Invoice {
       bill.total_held_over = money.total(bill.holders.map(holder => holder.held_over else 0))
     }
 
-    bill.record = Record { number: stage.number, through: stage.through, holders: entries }
+    bill.record = Record {
+      number: stage.number,
+      through: stage.through,
+      company: run.company,
+      currency: run.currency,
+      earlier_count: run.earlier_invoices.size,
+      holders: entries,
+    }
   }
 
   bill

@@ -240,6 +240,30 @@ test "a record goes back in as it came out, and a record's amounts are 0 if left
   })
 }
 
+test "a record gives its company, currency and count, though the earlier ones don't"
+    with scenarios {
+  with_tool(() => {
+    fourth = json.parse(run_command("--json", input: correction).stdout)
+    record = fourth.at("record")
+    expect ["company", "currency", "earlier_count"].map(field => record.at(field).json())
+      == [`"Harbor Ballet"`, `"USD"`, "3"]
+
+    input = correction
+      .replace(`"number": "4"`, `"number": "5"`)
+      .replace(`"earlier_invoices": [`, "\"earlier_invoices\": [{record.json()},")
+    fifth = json.decode_strict<invoice.Invoice>(run_command("--json", input: input).stdout)
+    expect fifth.total == 0 and fifth.total_credit == 0 and fifth.record?.earlier_count == 4
+  })
+}
+
+test "a record's count is a whole number, 0 or more" with scenarios {
+  (count, message) = each(("-1", "must be at least 0"), ("1.5", "must be a whole number"))
+  expect_refused(
+    correction.replace(`"number": "1"`, "\"number\": \"1\", \"earlier_count\": {count}"),
+    "\"earlier_invoices[0].earlier_count\": {message}",
+  )
+}
+
 test "a minimum bill is checked like any other amount, with or without an invoice" with scenarios {
   (minimum, message) =
     each(("-1", "must be at least 0"), ("10.005", "must have at most 2 digits after the point"))

@@ -74,6 +74,16 @@ pub type FeeKind = score_rental | coaching
 pub data Stage { number: Name, through: time.Date? = none }
 
 // What one invoice billed and credited.
-pub data Record { number: Name, through: time.Date? = none, holders: List<Entry> }
+pub data Record {
+  number: Name,
+  through: time.Date? = none,
+  // An invoice's own record has these three, but one that was saved may lack any of them.
+  company: Name? = none,
+  currency: Name? = none,
+  earlier_count: Count? = none,  // How many records were in `earlier_invoices` when it was made.
+  holders: List<Entry>,
+}
+
+pub type Count = Int where it >= 0
 
 pub data Entry { name: Name, billed: Money = 0, credited: Money = 0 }

@@ -69,6 +69,9 @@ test "an invoice's record lists every holder, even one who's due nothing" {
   expect monthly_records(1)[0] == Record {
     number: "1",
     through: date("2027-03-05"),
+    company: "Harbor Ballet",
+    currency: "USD",
+    earlier_count: 0,
     holders: [
       Entry { name: "Ann" },
       Entry { name: "Bo", billed: 120 },
