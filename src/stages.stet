@@ -54,6 +54,27 @@ pub proof fn nothing_is_billed_twice(run: Run, again: Run, record: Record) {
   }
 }
 
+// An invoice's record is never used for another company or currency, or with fewer other records
+// than the invoice was made with.
+pub proof fn record_is_not_misused(run: Run, other: Run, record: Record) {
+  require calculate(run) succeeds and calculate(run).record == record
+  require other.earlier_invoices.has(record) and calculate(other) succeeds
+  claim names.key(other.company) == names.key(run.company)
+  claim names.key(other.currency) == names.key(run.currency)
+  claim other.earlier_invoices.size > run.earlier_invoices.size
+}
+
+// Adding an invoice's record to its own run is never a mistake, if the next has a new number and is
+// in order.
+pub proof fn own_record_is_accepted(run: Run, next: Run, record: Record, stage: Stage) {
+  require calculate(run) succeeds and calculate(run).record == record
+  require identical(next, Run { ..run, invoice: stage, earlier_invoices: next.earlier_invoices })
+  require is_permutation(next.earlier_invoices, run.earlier_invoices + [record])
+  require next.earlier_invoices.all(each => names.key(each.number) != names.key(stage.number))
+  require validation.may_follow(stage, record)
+  claim calculate(next) succeeds or calculate(next) fails money.TooLarge {}
+}
+
 // All that a minimum bill does to a holder is hold over their own amount, if that's below it.
 // What's held over for anyone else makes no difference.
 pub proof fn holders_are_held_over_separately(run: Run, without: Run, minimum: Money) {

@@ -47,12 +47,19 @@ pub spec fn may_follow(stage: Stage, record: Record) -> Bool {
   }
 }
 
+// Whether all that a record says of its company, currency and earlier invoices fits this run.
+pub spec fn fits_run(record: Record, run: Run) -> Bool {
+  names.key(record.company else run.company) == names.key(run.company)
+    and names.key(record.currency else run.currency) == names.key(run.currency)
+    and (record.earlier_count else 0) < run.earlier_invoices.size
+}
+
 pub spec fn has_valid_records(run: Run) -> Bool {
   stage = run.invoice else return run.earlier_invoices.size == 0
   are_distinct(run.earlier_invoices, record => names.key(record.number))
     and every record in run.earlier_invoices { names.key(record.number) != names.key(stage.number) }
     and every record in run.earlier_invoices {
-      has_valid_entries(record, run) and may_follow(stage, record)
+      has_valid_entries(record, run) and may_follow(stage, record) and fits_run(record, run)
     }
 }
 
