@@ -1,5 +1,11 @@
 # Notes
 
+## Open questions
+- Should the records' counts be compared with each other? Two records that both have an
+  `earlier_count` of 1 can't each have come after the other, so a third must be missing. But the rule
+  that was asked for compares a count only with the number of other records, and leaves every other
+  run as it was. So for now that run is accepted, and rule 15 says no more.
+
 ## Rules that must always hold
 1. An evening's receipts, less only the permitted costs, are divided among its works to the cent, by
    running time. A work that owes no royalty takes its share too.
@@ -25,6 +31,9 @@
 13. A holder's amount is billed whole or held over whole, and what's held over is never recorded as
     billed. A final invoice holds nothing over.
 14. Holding over one holder's amount never changes what another is due or credited.
+15. No invoice is made with a record that's for another company or currency, or whose `earlier_count`
+    is more than the number of other records.
+16. Adding an invoice's own record to its run, under a new invoice number, never causes that refusal.
 
 ## Other rules
 - A `per_evening` guarantee is compared evening by evening, so a full house doesn't offset an empty
@@ -62,6 +71,8 @@
 - A record may leave out a holder, who then had nothing billed or credited on it.
 - Records have no order, so a holder's credits are compared with their bills only in total, and the
   records' dates only with this invoice's. A record may both bill and credit one holder.
+- A record's `company`, `currency` or `earlier_count` that's `null` is the same as none. A count is
+  written without a point, so `1.0` is refused.
 - An invoice's own record spells each name as the run does.
 - An evening's guarantee is owed at once, but it can be held over like any other royalty.
 - A `minimum_bill` is checked even if the run has no `invoice`. One that's `null` is the same as none.

@@ -173,6 +173,19 @@ test "a mistake in the earlier invoices names the invoice or the holder" with sc
       `the invoice number "a-1" is used twice`,
     ),
     (
+      Run { ..three_months(final("2"), monthly_records(1)), company: "Lake Dance", holders: [] },
+      `the earlier invoice "1" is for another company, "Harbor Ballet"`,
+    ),
+    (
+      Run { ..three_months(final("2"), monthly_records(1)), currency: "EUR" },
+      `the earlier invoice "1" is in another currency, "USD"`,
+    ),
+    (
+      three_months(final("4"), monthly_records(3)[1..]),
+      `a record is missing: the earlier invoice "3" has an earlier_count of 2, but the run has `
+        + "1 other record",
+    ),
+    (
       three_months(final("2"), [Record { number: "1", holders: [Entry { name: "Bob" }] }]),
       `the earlier invoice "1" has "Bob", who isn't listed in holders`,
     ),

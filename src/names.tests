@@ -77,6 +77,14 @@ fn expect_same_in_records(first: Name, second: Name, are_same: Bool) {
   expect is_refused(run, :repeated_invoice_number(second)) == are_same
 
   run.invoice = final("new")
+  var renamed = Run { ..run, company: first }
+  renamed.earlier_invoices[0].company = second
+  expect is_refused(renamed, :other_company_in_record(first, second)) == not are_same
+
+  var relabeled = Run { ..run, currency: first }
+  relabeled.earlier_invoices[0].currency = second
+  expect is_refused(relabeled, :other_currency_in_record(first, second)) == not are_same
+
   run.earlier_invoices[0].holders = [Entry { name: second, billed: 10 }]
   expect is_refused(run, :unknown_holder_in_record(first, second)) == not are_same
   if are_same { expect invoice.calculate(run).total_credit == 10 }

@@ -17,6 +17,9 @@ pub type Problem =
   // The rest are about earlier invoices. In these, `earlier` is the number of one of them.
   | earlier_invoices_without_invoice(earlier: Text)
   | repeated_invoice_number(number: Text)
+  | other_company_in_record(earlier: Text, company: Text)
+  | other_currency_in_record(earlier: Text, currency: Text)
+  | missing_record(earlier: Text, earlier_count: Int, others: Int)
   | unknown_holder_in_record(earlier: Text, holder: Text)
   | repeated_holder_in_record(earlier: Text, holder: Text)
   | credited_more_than_billed(holder: Text)
@@ -46,6 +49,13 @@ pub Problem is Shown {
       :earlier_invoices_without_invoice(earlier) =>
         "the run has the earlier invoice \"{earlier}\", so it needs an invoice with a new number"
       :repeated_invoice_number(number) => "the invoice number \"{number}\" is used twice"
+      :other_company_in_record(earlier, company) =>
+        "the earlier invoice \"{earlier}\" is for another company, \"{company}\""
+      :other_currency_in_record(earlier, currency) =>
+        "the earlier invoice \"{earlier}\" is in another currency, \"{currency}\""
+      :missing_record(earlier, earlier_count, others) =>
+        "a record is missing: the earlier invoice \"{earlier}\" has an earlier_count of "
+          + "{earlier_count}, but the run has {others.with_noun("other record", "other records")}"
       :unknown_holder_in_record(earlier, holder) =>
         "the earlier invoice \"{earlier}\" has \"{holder}\", who isn't listed in holders"
       :repeated_holder_in_record(earlier, holder) =>

@@ -72,7 +72,23 @@ pub proof fn own_record_is_accepted(run: Run, next: Run, record: Record, stage: 
   require is_permutation(next.earlier_invoices, run.earlier_invoices + [record])
   require next.earlier_invoices.all(each => names.key(each.number) != names.key(stage.number))
   require validation.may_follow(stage, record)
-  claim calculate(next) succeeds or calculate(next) fails money.TooLarge {}
+  claim if calculate(next) fails _ { calculate(next) fails money.TooLarge {} }
+
+  prove validation.has_valid_entries(record, next)
+  prove every each in run.earlier_invoices + [record] {
+    validation.has_valid_entries(each, next)
+      and validation.may_follow(stage, each)
+      and validation.fits_run(each, next)
+  }
+
+  prove validation.are_distinct(next.earlier_invoices, each => names.key(each.number))
+  prove validation.has_valid_records(next)
+  prove validation.is_valid(next)
+  prove every i in 0..run.holders.size { ledger.cents_before(run.holders[i], next) >= 0 } by {
+    own_entry(run.holders, record, i)
+  }
+
+  prove ledger.has_no_excess_credits(next)
 }
 
 // All that a minimum bill does to a holder is hold over their own amount, if that's below it.

@@ -151,9 +151,29 @@ fn validate_records(run: Run) {
   }
 
   holder_keys = Set.of(run.holders.map(holder => names.key(holder.name)))
-  for record in run.earlier_invoices {
+  others = run.earlier_invoices.size - 1
+  for at, record in run.earlier_invoices {
+    invariant every each in run.earlier_invoices[..at] {
+      has_valid_entries(each, run) and may_follow(stage, each) and fits_run(each, run)
+    }
+
+    // This comes first, since another company's record is likely to have other holders too.
+    validate_origin(record, run)
     validate_entries(record, holder_keys)
     validate_order(stage, record)
+    if record.earlier_count is some(count) and count > others {
+      fail Problem.missing_record(record.number, count, others)
+    }
+  }
+}
+
+fn validate_origin(record: Record, run: Run) {
+  if record.company is some(company) and names.key(company) != names.key(run.company) {
+    fail Problem.other_company_in_record(record.number, company)
+  }
+
+  if record.currency is some(currency) and names.key(currency) != names.key(run.currency) {
+    fail Problem.other_currency_in_record(record.number, currency)
   }
 }
 
