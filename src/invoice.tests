@@ -1,6 +1,6 @@
 import ./problem { Problem }
 import ./run { Agreement, Cost, Evening, Fee, Holder }
-import ./samples { evening, march, premiere, season }
+import ./samples { evening, interim, march, premiere, season }
 
 fn holder(name: Name, agreement: Agreement, advance: Money = 0) -> Holder {
   Holder { name, advance, agreements: [agreement] }
@@ -137,6 +137,22 @@ test "an evening that's entered again with a dash for its hyphen isn't billed tw
   night = run.evenings[0]
   run.evenings = [Evening { ..night, label: "2-4 pm" }, Evening { ..night, label: "2\u{2013}4 pm" }]
   expect calculate(run) fails Problem.repeated_evening(march(5))
+}
+
+fn two_performances(labels: [Name?]) -> Run {
+  run = premiere(["Ann"])
+  Run { ..run, evenings: labels.map(label => Evening { ..run.evenings[0], label }) }
+}
+
+test "an evening that's entered again without its label isn't billed twice" {
+  var run = two_performances(["matinee", none])
+  run.evenings.swap(0, each(0, 1))
+  run.invoice = each(none, interim("1", "2027-03-01"))
+  expect calculate(run) fails _
+}
+
+test "two performances with labels of their own are both billed" {
+  expect calculate(two_performances(["matinee", "evening"])).total == 200
 }
 
 test "a guarantee needs no percent, and one of 0 waives the royalty" {
