@@ -207,6 +207,15 @@ pub fn calculate(run: Run) -> Invoice {
     }
   }
 
+  // An evening is never billed again for a copy that has no label.
+  claim if succeeds {
+    every i in 0..run.evenings.size {
+      every j in 0..run.evenings.size {
+        i == j or run.evenings[i] != Evening { ..run.evenings[j], label: none }
+      }
+    }
+  }
+
   validation.validate(run)
   evenings = settle_evenings(run)
 

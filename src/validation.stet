@@ -2,7 +2,7 @@
 import ./money
 import ./names
 import ./problem { Problem }
-import ./run { Agreement, Holder, Record, Run, Stage }
+import ./run { Agreement, Evening, Holder, Record, Run, Stage }
 
 // Whether no two items have the same key.
 pub spec fn are_distinct<T: Exact, K: Exact + Equal>(items: [T], key: fn(T) -> K) -> Bool {
@@ -30,6 +30,15 @@ pub spec fn has_no_repeats(run: Run) -> Bool {
   are_distinct(run.works.keys(), title => names.key(title))
     and are_distinct(run.evenings, evening => (evening.date, names.key(evening.label else "")))
     and are_distinct(run.holders, holder => names.key(holder.name))
+}
+
+// Whether every performance that shares its date has a label.
+pub spec fn has_needed_labels(evenings: [Evening]) -> Bool {
+  every i in 0..evenings.size {
+    every j in 0..evenings.size {
+      if i != j and evenings[i].date == evenings[j].date { evenings[i].label is not none }
+    }
+  }
 }
 
 pub spec fn has_valid_entries(record: Record, run: Run) -> Bool {
@@ -65,6 +74,7 @@ pub spec fn has_valid_records(run: Run) -> Bool {
 
 pub spec fn is_valid(run: Run) -> Bool {
   has_no_repeats(run)
+    and has_needed_labels(run.evenings)
     and every holder in run.holders { has_valid_agreements(holder, run) }
     and every title in run.works.keys() { millionths_promised(title, run) <= 1_000_000 }
     and has_valid_records(run)
