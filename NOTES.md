@@ -34,6 +34,7 @@
 15. No invoice is made with a record that's for another company or currency, or whose `earlier_count`
     is more than the number of other records.
 16. Adding an invoice's own record to its run, under a new invoice number, never causes that refusal.
+17. No invoice is made with an unlabeled performance that shares its date.
 
 ## Other rules
 - A `per_evening` guarantee is compared evening by evening, so a full house doesn't offset an empty
@@ -61,7 +62,7 @@
 - A cost whose kind isn't permitted isn't deducted, and is shown on the invoice as such.
 - A name with nothing in it to see is refused as blank.
 - A field that's given twice is refused, and so is a guarantee with both `per_evening` and `per_run`.
-- Two performances on one date need different labels. Each counts as an evening.
+- When a date has several performances, each needs its own label. Each counts as an evening.
 - A program has at least one work, so a canceled evening is left out of the run. A work's running
   time is more than zero, and the same on every evening, so an excerpt is listed as a work of its own.
 - A work that's on a program twice takes two shares, and earns that evening's guarantee once.

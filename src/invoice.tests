@@ -148,7 +148,7 @@ test "an evening that's entered again without its label isn't billed twice" {
   var run = two_performances(["matinee", none])
   run.evenings.swap(0, each(0, 1))
   run.invoice = each(none, interim("1", "2027-03-01"))
-  expect calculate(run) fails _
+  expect calculate(run) fails Problem.unlabeled_performance(march(5))
 }
 
 test "two performances with labels of their own are both billed" {

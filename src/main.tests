@@ -53,6 +53,7 @@ table Mistake      | right: Str                         | wrong: Str          | 
   blank_name       | "Omar Lind"                        | " "                 | `"holders[1].name": can't be blank`
   empty_program    | `["Village Reel", "Dawn Passage"]` | "[]"                | `"evenings[1].program": needs at least one work`
   escape_in_title  | `["Village Reel"`                  | `["\u001b[2J"`      | `the program for 2027-03-06 has "\x1b[2J", which isn't listed in works`
+  missing_label    | "2027-03-06"                       | "2027-03-05"        | "2027-03-05 is entered with a label and without one; if it had several performances, each needs its own label"
   repeated_holder  | "Omar Lind"                        | "ruth okafor"       | `the holder "Ruth Okafor" is listed twice`
   percent_too_high | `"percent": 5`                     | `"percent": 101`    | `"holders[0].agreements[0].percent": must be 0 to 100`
   overpromised     | `"percent": 5`                     | `"percent": 99.5`   | `the agreements for "Dawn Passage" add up to more than 100 percent`

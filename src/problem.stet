@@ -5,6 +5,7 @@ import ./run { Role }
 pub type Problem =
   | repeated_work(title: Text)
   | repeated_evening(date: time.Date)
+  | unlabeled_performance(date: time.Date)
   | repeated_holder(name: Text)
   | repeated_agreement(holder: Text, work: Text, role: Role)
   | agreement_without_terms(holder: Text, work: Text, role: Role)
@@ -32,6 +33,9 @@ pub Problem is Shown {
       :repeated_work(title) => "the work \"{title}\" is listed twice"
       :repeated_evening(date) =>
         "{date} is entered twice; if it had two performances, give them different labels"
+      :unlabeled_performance(date) =>
+        "{date} is entered with a label and without one; if it had several performances, each "
+          + "needs its own label"
       :repeated_holder(name) => "the holder \"{name}\" is listed twice"
       :repeated_agreement(holder, work, role) =>
         "\"{holder}\" has two agreements as {role.name} of \"{work}\""

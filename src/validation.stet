@@ -84,6 +84,7 @@ pub fn validate(run: Run) {
   claim succeeds == is_valid(run)
 
   refuse_repeats(run)
+  validate_labels(run)
   for holder in run.holders { validate_agreements(holder, run) }
   if run.works.keys().first_where(title => is_overpromised(title, run)) is some(title) {
     fail Problem.over_100_percent(title)
@@ -107,6 +108,19 @@ fn refuse_repeats(run: Run) {
   // A holder who's listed twice could have one advance deducted twice.
   if find_repeat(run.holders.map(holder => names.key(holder.name))) is some(at) {
     fail Problem.repeated_holder(run.holders[at].name)
+  }
+}
+
+fn validate_labels(run: Run) {
+  // Two performances that both lack a label have already been refused, as a repeat.
+  proved require has_no_repeats(run)
+  claim succeeds == has_needed_labels(run.evenings)
+
+  labeled_dates = Set.of(run.evenings.filter_map(evening => evening.label.map(_ => evening.date)))
+  for evening in run.evenings {
+    if evening.label is none and labeled_dates.has(evening.date) {
+      fail Problem.unlabeled_performance(evening.date)
+    }
   }
 }
 

@@ -21,7 +21,15 @@ test "an evening can't be entered twice, but a date can have two performances" {
   expect validate(season([labeled("matinee"), labeled("Matinee ")])) fails Problem.repeated_evening(
     march(1)
   )
-  validate(season([labeled("matinee"), labeled(none)]))
+  validate(season([labeled("matinee"), labeled("evening")]))
+}
+
+test "a performance needs a label only if it shares its date, wherever it's entered" {
+  var run = season([labeled("matinee"), evening(2, ["Dawn"], 100), labeled("evening")])
+  validate(run)
+
+  run.evenings.insert(each(0..=3), evening(1, ["Folk"], 50))
+  expect validate(run) fails Problem.unlabeled_performance(march(1))
 }
 
 test "a holder can't be listed twice, however the name is typed" {
