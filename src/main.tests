@@ -307,3 +307,40 @@ test "it's there only if the run has both an invoice and a minimum" with scenari
     expect outcome.exit_code == 0 and not outcome.stdout.contains("held_over")
   })
 }
+
+// The work shares a program with Reel, of 30:00. `time` is its running time, as JSON.
+fn beside_reel(title: Str, time: Str) -> Text {
+  work = json.quote(title)
+  """
+    \{
+      "company": "Harbor Ballet", "currency": "USD",
+      "works": \{ "Reel": "30:00", {work}: {time} },
+      "evenings": [\{ "date": "2027-03-05", "program": [{work}, "Reel"], "receipts": 1000 }],
+      "holders": [\{ "name": "Ann", "agreements": [
+        \{ "work": {work}, "role": "composer", "percent": 10 }
+      ] }]
+    }
+    """
+}
+
+test "a running time may have hours, and is shown in minutes and seconds" with scenarios {
+  (entered, shown, cents) = each(("1:30:00", "90:00", 75_00), ("0:01:30", "1:30", 4_76))
+  input = beside_reel("Dawn", json.quote(entered))
+  with_tool(() => {
+    for options in ["", "--json"] {
+      outcome = run_command(options, input: input)
+      expect outcome == run_command(options, input: beside_reel("Dawn", json.quote(shown)))
+      expect outcome.stdout.contains(shown)
+    }
+
+    bill = json.decode_strict<invoice.Invoice>(run_command("--json", input: input).stdout)
+    expect bill.total.units == cents
+  })
+}
+
+test "a running time that's refused names its work" with scenarios {
+  time = each(`"1:60:00"`, `"1:5:00"`, `"0:00:00"`, `"1:30:00:00"`, `"30:60"`, "90", "null")
+  with_tool(() => {
+    expect run_command("", input: beside_reel("Dawn", time)).stderr.contains(`"Dawn"`)
+  })
+}
