@@ -1,7 +1,7 @@
 // These tests run the real main on a simulated machine.
 import server/scenarios { CommandResult, run_command, start_command }
 import ./model { History, Plan }
-import ./run { Entry, Record }
+import ./run { Entry, Name, Record }
 import ./samples { final, interim, monthly_records, premiere, three_months, with_minimum }
 
 const spring: Str = embed "../examples/spring.json"
@@ -342,5 +342,14 @@ test "a running time that's refused names its work" with scenarios {
   time = each(`"1:60:00"`, `"1:5:00"`, `"0:00:00"`, `"1:30:00:00"`, `"30:60"`, "90", "null")
   with_tool(() => {
     expect run_command("", input: beside_reel("Dawn", time)).stderr.contains(`"Dawn"`)
+  })
+}
+
+test "it gives any title whole, however long it is and whatever JSON escapes in it" (name: Name)
+    with scenarios {
+  title = "No. 5, \"{name.repeat(each(1, 101))}\""
+  with_tool(() => {
+    outcome = run_command("", input: beside_reel(title, `"30:60"`))
+    expect outcome.stderr.contains(system.unquoted_line("\"{title}\"").unquoted())
   })
 }

@@ -13,3 +13,17 @@ test "anything else is refused" {
 test "a running time reads back as it's printed" (time: RunningTime) {
   expect RunningTime.read("{time}") == time
 }
+
+type Part = Int where 0 <= it <= 120
+
+test "hours are read if the minutes and seconds each have two digits and are below 60" (
+  hours: u32,
+  minutes: Part,
+  seconds: Part,
+) {
+  parts = [minutes.zero_pad(each(1..=3)), seconds.zero_pad(each(1..=3))]
+  total = Int(hours) * 3600 + minutes * 60 + seconds
+  is_valid = parts.all(digits => digits.size == 2) and minutes < 60 and seconds < 60 and total > 0
+  time = RunningTime.read("{hours}:{parts[0]}:{parts[1]}")
+  if is_valid { expect time?.seconds == total } else { expect time is none }
+}
