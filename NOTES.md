@@ -65,6 +65,8 @@
 - When a date has several performances, each needs its own label. Each counts as an evening.
 - A program has at least one work, so a canceled evening is left out of the run. A work's running
   time is more than zero, and the same on every evening, so an excerpt is listed as a work of its own.
+- A running time is minutes and seconds, or hours, minutes and seconds. Each part after a colon has two
+  digits and is below 60.
 - A work that's on a program twice takes two shares, and earns that evening's guarantee once.
 - A holder can have one agreement for each role in a work. Two fees that are alike are both charged.
 - The invoice keeps evenings and holders in the order in which they were entered.

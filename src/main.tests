@@ -340,9 +340,11 @@ test "a running time may have hours, and is shown in minutes and seconds" with s
 
 test "a running time that's refused names its work" with scenarios {
   time = each(`"1:60:00"`, `"1:5:00"`, `"0:00:00"`, `"1:30:00:00"`, `"30:60"`, "90", "null")
-  with_tool(() => {
-    expect run_command("", input: beside_reel("Dawn", time)).stderr.contains(`"Dawn"`)
-  })
+  expect_refused(
+    beside_reel("Dawn", time),
+    `the running time of "Dawn" must be minutes and seconds, such as 28:30, or hours, minutes and `
+      + "seconds, such as 1:30:00, and more than 0:00",
+  )
 }
 
 test "it gives any title whole, however long it is and whatever JSON escapes in it" (name: Name)

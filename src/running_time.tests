@@ -5,9 +5,20 @@ test "minutes and seconds are read" {
 }
 
 test "anything else is refused" {
-  text = each("", "28", "28:3", "28:60", "28:", ":30", "-1:30", "1:05:00", "0:00", "28.5")
+  text = each("", "28", "28:3", "28:60", "28:", ":30", "-1:30", "0:00", "28.5")
   expect RunningTime.read(text) is none
   expect RunningTime.read("153722867280912931:00") is none
+}
+
+test "hours may come first" {
+  expect RunningTime.read("1:05:00") == RunningTime { seconds: 3900 }
+  expect RunningTime.read("01:59:59") == RunningTime { seconds: 7199 }
+  expect RunningTime.read(each(":30:00", "1::00", "1:30:", "-1:30:00", "1:00:60", "1:00:0")) is none
+}
+
+test "the most hours that fit are read, and a second more is refused" {
+  expect RunningTime.read("2562047788015215:30:07") == RunningTime { seconds: Int.max_value() }
+  expect RunningTime.read("2562047788015215:30:08") is none
 }
 
 test "a running time reads back as it's printed" (time: RunningTime) {
