@@ -155,6 +155,38 @@ test "two performances with labels of their own are both billed" {
   expect calculate(two_performances(["matinee", "evening"])).total == 200
 }
 
+// The premiere with these costs, of which only tax is permitted.
+fn with_costs(costs: [(Name, Money)]) -> Run {
+  var run = Run { ..premiere(["Ann"]), permitted_costs: ["tax"] }
+  run.evenings[0].costs = costs.map(((kind, amount)) => Cost { kind, amount })
+  run
+}
+
+test "a cost that's entered twice isn't deducted twice" {
+  var run = with_costs([("tax", 200.00), ("posters", 50), (" Tax", 200)])
+  run.invoice = each(none, interim("1", "2027-03-01"))
+  expect calculate(run) fails _
+}
+
+test "it's refused even if it isn't permitted" {
+  run = with_costs([("posters", 50), ("posters", 50)])
+  expect calculate(run) fails _
+}
+
+test "costs of one kind all come off if their amounts or their evenings differ" {
+  expect calculate(with_costs([("tax", 200), ("tax", 100)])).total == 70
+
+  var run = with_costs([("tax", 200)])
+  run.evenings[0].label = "matinee"
+  run.evenings.push(Evening { ..run.evenings[0], date: march(each(5, 6)), label: "evening" })
+  expect calculate(run).total == 160
+}
+
+test "two fees that are alike are both charged" {
+  fees = List.filled(2, Fee { kind: :coaching, description: "notes", rate: 50 })
+  expect calculate(season([], [Holder { name: "Archive", fees }])).total == 100
+}
+
 test "a guarantee needs no percent, and one of 0 waives the royalty" {
   least: Money = each(75.00, 0.00)
   terms = Agreement { work: "Dawn Passage", role: :composer, guarantee: :per_run(least) }
