@@ -216,6 +216,11 @@ pub fn calculate(run: Run) -> Invoice {
     }
   }
 
+  // However kinds are matched, no holder loses by an exact copy of a cost.
+  claim if succeeds {
+    every evening in run.evenings { validation.are_distinct(evening.costs, cost => cost) }
+  }
+
   validation.validate(run)
   evenings = settle_evenings(run)
 

@@ -41,6 +41,10 @@ pub spec fn has_needed_labels(evenings: [Evening]) -> Bool {
   }
 }
 
+pub spec fn has_distinct_costs(evening: Evening) -> Bool {
+  are_distinct(evening.costs, cost => (names.key(cost.kind), cost.amount.units))
+}
+
 pub spec fn has_valid_entries(record: Record, run: Run) -> Bool {
   are_distinct(record.holders, entry => names.key(entry.name)) and every entry in record.holders {
     any holder in run.holders { names.key(holder.name) == names.key(entry.name) }
@@ -75,6 +79,7 @@ pub spec fn has_valid_records(run: Run) -> Bool {
 pub spec fn is_valid(run: Run) -> Bool {
   has_no_repeats(run)
     and has_needed_labels(run.evenings)
+    and every evening in run.evenings { has_distinct_costs(evening) }
     and every holder in run.holders { has_valid_agreements(holder, run) }
     and every title in run.works.keys() { millionths_promised(title, run) <= 1_000_000 }
     and has_valid_records(run)
