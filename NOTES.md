@@ -34,7 +34,8 @@
 15. No invoice is made with a record that's for another company or currency, or whose `earlier_count`
     is more than the number of other records.
 16. Adding an invoice's own record to its run, under a new invoice number, never causes that refusal.
-17. No invoice is made with an unlabeled performance that shares its date.
+17. No invoice is made with an unlabeled performance that shares its date, or with two costs of the
+    same kind and amount on one evening, permitted or not.
 
 ## Other rules
 - A `per_evening` guarantee is compared evening by evening, so a full house doesn't offset an empty

@@ -80,7 +80,7 @@ test "each total can reach the largest amount, but not a cent more" {
 }
 
 test "amounts that the invoice never adds together may each be the largest" {
-  costs = List.filled(2, Cost { kind: "posters", amount: largest })
+  costs = ["posters", "flowers"].map(kind => Cost { kind, amount: largest })
   evenings = [1, 2].map(day => Evening { ..evening(day, ["Dawn"], largest), costs })
   ines = Holder {
     name: "Ines",
@@ -165,12 +165,12 @@ fn with_costs(costs: [(Name, Money)]) -> Run {
 test "a cost that's entered twice isn't deducted twice" {
   var run = with_costs([("tax", 200.00), ("posters", 50), (" Tax", 200)])
   run.invoice = each(none, interim("1", "2027-03-01"))
-  expect calculate(run) fails _
+  expect calculate(run) fails Problem.repeated_cost(march(5), " Tax", 200)
 }
 
 test "it's refused even if it isn't permitted" {
   run = with_costs([("posters", 50), ("posters", 50)])
-  expect calculate(run) fails _
+  expect calculate(run) fails Problem.repeated_cost(march(5), "posters", 50)
 }
 
 test "costs of one kind all come off if their amounts or their evenings differ" {

@@ -95,6 +95,14 @@ test "a title, a field or a guarantee that's given twice is refused" with scenar
   expect_refused(input, conflict.message)
 }
 
+test "a repeated cost is refused with its date and kind, and what to do" with scenarios {
+  fees = `{ "kind": "card fees", "amount": 220.00 }`
+  expect_refused(
+    spring.replace(fees, "{fees}, {fees}"),
+    `2027-03-05 has two costs of 220.00 for "card fees"; if both are real, enter their sum`,
+  )
+}
+
 test "a guarantee has to say whether it's for each evening or for the run" with scenarios {
   expect_refused(
     spring.replace(`{ "per_evening": 150.00 }`, each("150.00", `{}`)),

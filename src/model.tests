@@ -2,6 +2,7 @@
 // NOTES.md, counts in whole cents, and calls none of the library's arithmetic.
 import ./invoice
 import ./money { Amount, Percent, Quantity }
+import ./problem { Problem }
 import ./run { Agreement, Cost, Evening, Fee, Guarantee, Holder, Record, Role, Run, Stage }
 import ./running_time { RunningTime }
 import ./samples { march, record_of }
@@ -32,8 +33,15 @@ type Spelling = Int where 0 <= it <= 2
 
 data TypedKind { kind: Kind, spelling: Spelling }
 data Expense { typed: TypedKind, cents: Cents }
-data Night { opener: Work, rest: List<Work>, receipts: Receipts, expenses: List<Expense> }
 data Bill { person: Person, rate: Cents, hundredths: u16 }
+
+// An evening with two costs of the same kind and amount is refused, so it has no invoice to model.
+data Night {
+  opener: Work,
+  rest: List<Work>,
+  receipts: Receipts,
+  costs: Map<(Kind, Cents), Spelling>,
+}
 
 // An agreement with neither a percent nor a guarantee is refused, so it has no invoice to model.
 data Terms { millionths: Millionths, least: Cents?, is_per_run: Bool }
@@ -49,6 +57,10 @@ pub data Plan {
 }
 
 fn Night.program(self) -> List<Work> { [@opener] + @rest }
+
+fn Night.expenses(self) -> List<Expense> {
+  @costs.map(((kind, cents), spelling) => Expense { typed: TypedKind { kind, spelling }, cents })
+}
 
 fn TypedKind.name(self) -> Text { @kind.spellings[@spelling] }
 
@@ -76,7 +88,7 @@ fn to_evening(night: Night, number: Int) -> Evening {
     label: "show {number}",
     program: night.program().map(work => Text(work.name)),
     receipts: Amount.units(night.receipts),
-    costs: night.expenses.map(expense => to_cost(expense)),
+    costs: night.expenses().map(expense => to_cost(expense)),
   }
 }
 
@@ -117,7 +129,7 @@ fn to_holder(plan: Plan, person: Person) -> Holder {
 }
 
 fn model_deducted(plan: Plan, night: Night) -> Int {
-  night.expenses.filter(expense => plan.permits(expense)).sum(expense => expense.cents)
+  night.expenses().filter(expense => plan.permits(expense)).sum(expense => expense.cents)
 }
 
 // Rounds each share down, and then hands each spare cent to the work that's furthest behind.
@@ -176,9 +188,26 @@ test "an invoice matches the model" (plan: Plan) {
 test "each cost is deducted or shown as not permitted, as in the model" (plan: Plan) {
   actual = invoice.calculate(to_run(plan))
   for i, night in plan.nights {
-    turned_down = night.expenses.filter(expense => not plan.permits(expense))
+    turned_down = night.expenses().filter(expense => not plan.permits(expense))
     expect actual.evenings[i].permitted_costs.units == model_deducted(plan, night)
     expect actual.evenings[i].costs_not_permitted == turned_down.map(expense => to_cost(expense))
+  }
+}
+
+test "one more cost is refused just if its evening has one of that kind and amount" (
+  plan: Plan,
+  typed: TypedKind,
+) {
+  for i, night in plan.nights {
+    first = night.expenses().first() else continue
+    cost = to_cost(Expense { typed, cents: first.cents })
+    var run = to_run(plan)
+    run.evenings[i].costs.push(cost)
+    if night.costs.has((typed.kind, first.cents)) {
+      expect invoice.calculate(run) fails Problem.repeated_cost(march(1), cost.kind, cost.amount)
+    } else {
+      expect invoice.calculate(run) succeeds
+    }
   }
 }
 

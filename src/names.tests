@@ -114,6 +114,9 @@ fn expect_same(first: Name, second: Name, are_same: Bool) {
   costs: List<Cost> = [Cost { kind: second, amount: 100 }]
   bill = invoice.calculate(Run { ..season([Evening { ..night, costs }]), permitted_costs: [first] })
   expect bill.evenings[0].net == if are_same { 900 } else { 1000 }
+
+  both = Evening { ..night, costs: [Cost { kind: first, amount: 100 }] + costs }
+  expect is_refused(season([both]), :repeated_cost(march(1), second, 100)) == are_same
 }
 
 test "a name is the same however it's typed" (keys: List<(Keystroke, Spelling)>) {

@@ -1,11 +1,13 @@
 // The mistakes for which a run is refused.
 import time
+import ./money { Money }
 import ./run { Role }
 
 pub type Problem =
   | repeated_work(title: Text)
   | repeated_evening(date: time.Date)
   | unlabeled_performance(date: time.Date)
+  | repeated_cost(date: time.Date, kind: Text, amount: Money)
   | repeated_holder(name: Text)
   | repeated_agreement(holder: Text, work: Text, role: Role)
   | agreement_without_terms(holder: Text, work: Text, role: Role)
@@ -36,6 +38,8 @@ pub Problem is Shown {
       :unlabeled_performance(date) =>
         "{date} is entered with a label and without one; if it had several performances, each "
           + "needs its own label"
+      :repeated_cost(date, kind, amount) =>
+        "{date} has two costs of {amount} for \"{kind}\"; if both are real, enter their sum"
       :repeated_holder(name) => "the holder \"{name}\" is listed twice"
       :repeated_agreement(holder, work, role) =>
         "\"{holder}\" has two agreements as {role.name} of \"{work}\""

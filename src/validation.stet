@@ -90,6 +90,7 @@ pub fn validate(run: Run) {
 
   refuse_repeats(run)
   validate_labels(run)
+  for evening in run.evenings { validate_costs(evening) }
   for holder in run.holders { validate_agreements(holder, run) }
   if run.works.keys().first_where(title => is_overpromised(title, run)) is some(title) {
     fail Problem.over_100_percent(title)
@@ -126,6 +127,15 @@ fn validate_labels(run: Run) {
     if evening.label is none and labeled_dates.has(evening.date) {
       fail Problem.unlabeled_performance(evening.date)
     }
+  }
+}
+
+fn validate_costs(evening: Evening) {
+  claim succeeds == has_distinct_costs(evening)
+
+  if find_repeat(evening.costs.map(cost => (names.key(cost.kind), cost.amount.units))) is some(at) {
+    cost = evening.costs[at]
+    fail Problem.repeated_cost(evening.date, cost.kind, cost.amount)
   }
 }
 
