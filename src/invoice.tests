@@ -97,6 +97,11 @@ test "a holder who's pasted in a second time isn't paid twice" {
     ("Ruth Okafor", "Ruth\u{a0}Okafor"),
     ("Ruth Okafor", "Ruth  Okafor"),
     ("Ruth Okafor", "Ruth Okafor\u{200e}"),
+    ("Ann Lee", "Ann Lee\u{2800}"),
+    ("Ann Lee", "Ann Lee\u{7f}"),
+    ("Ann Lee", "Ann Lee\u{1f}"),
+    ("Ann Lee", "Ann Lee\u{fff9}"),
+    ("Ann Lee", "Ann\u{2800}Lee"),
     ("I\u{15f}\u{131}k", "I\u{15e}IK"),
   )
 
@@ -108,6 +113,11 @@ test "a holder who's pasted in a second time isn't paid twice" {
 test "a permitted cost comes off even if its space is a no-break one" {
   costs: List<Cost> = [Cost { kind: "sales\u{a0}tax", amount: 100 }]
   expect calculate(season([Evening { ..evening(1, ["Dawn"], 1000), costs }])).evenings[0].net == 900
+}
+
+test "or if it has a control character in it" {
+  run = Run { ..with_costs([("com\u{1f}mission", 200)]), permitted_costs: ["commission"] }
+  expect calculate(run).total == 80
 }
 
 test "a label that nobody can see is blank, so it can't tell two evenings apart" {

@@ -51,6 +51,8 @@ table Mistake      | right: Str                         | wrong: Str          | 
   part_of_a_cent   | "780.00"                           | "7.805"             | `"evenings[0].costs[0].amount": must have at most 2 digits after the point`
   unknown_field    | `"advance": 200`                   | `"advanse": 200`    | `"holders[0]": line 27: advanse isn't allowed here. Did you mean advance?`
   blank_name       | "Omar Lind"                        | " "                 | `"holders[1].name": can't be blank`
+  braille_blank    | "Omar Lind"                        | `\u2800`            | `"holders[1].name": can't be blank`
+  control_as_name  | "Omar Lind"                        | `\u001f`            | `"holders[1].name": can't be blank`
   empty_program    | `["Village Reel", "Dawn Passage"]` | "[]"                | `"evenings[1].program": needs at least one work`
   escape_in_title  | `["Village Reel"`                  | `["\u001b[2J"`      | `the program for 2027-03-06 has "\x1b[2J", which isn't listed in works`
   missing_label    | "2027-03-06"                       | "2027-03-05"        | "2027-03-05 is entered with a label and without one; if it had several performances, each needs its own label"
