@@ -8,11 +8,11 @@ import ./samples { evening, final, march, season }
 
 // What a reader sees, each with the ways in which it may be typed.
 table Glyph  | spellings: [Str] {
-  gap        | [" ", "\u{a0}", " \t ", "\u{202f}\u{200b}\u{3000}"]
+  gap        | [" ", "\u{a0}", " \t ", "\u{202f}\u{200b}\u{3000}", "\u{2800}", "\u{85}\u{1} "]
   e          | ["e", "E", "e\u{ad}", "\u{feff}E"]
-  accented_e | ["\u{e9}", "\u{c9}", "e\u{301}", "E\u{200d}\u{301}"]
+  accented_e | ["\u{e9}", "\u{c9}", "e\u{301}", "E\u{200d}\u{301}", "e\u{1f}\u{301}"]
   i          | ["i", "I", "\u{131}", "\u{130}"]
-  s          | ["s", "S", "s\u{200e}", "\u{202b}S\u{202c}"]
+  s          | ["s", "S", "s\u{200e}", "\u{202b}S\u{202c}", "s\u{7f}", "\u{fff9}s\u{fffb}"]
   apostrophe | ["'", "\u{2018}", "\u{2019}", "\u{2bc}"]
   quote      | ["\"", "\u{201c}", "\u{201d}"]
   hyphen     | hyphens
@@ -171,4 +171,27 @@ test "the apostrophe that's part of the letter U+0149 counts like any other" {
 
 test "a name is blank if there's nothing in it to see" (keys: List<Keystroke>) {
   expect (Name.of(typed(keys)) is none) == words_seen(keys).is_empty()
+}
+
+// How README.md says that one character counts in a name.
+type Reading = ignored | space | seen
+
+fn reading_of(c: Char) -> Reading {
+  if c.is_space() or Int(c) == 0x2800 { return :space }
+  is_listed = Int(c) is 0..=0x1f | 0x7f..=0x9f | 0xfff9..=0xfffb
+  if is_listed or unicode.is_default_ignorable(c) { :ignored } else { :seen }
+}
+
+test "every character is ignored, a space or seen, both in a key and in a blank name" {
+  set_time_limit(120s)
+  for code in 0..=0x10ffff {
+    c = Char.of(u32(code)) else continue
+    actual: Reading = match key("a{c}z") {
+      "az" => :ignored
+      "a z" => :space
+      else => :seen
+    }
+
+    expect (code, actual, is_blank("{c}")) == (code, reading_of(c), reading_of(c) is not :seen)
+  }
 }
