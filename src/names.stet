@@ -2,8 +2,19 @@
 // show on an invoice, or with punctuation that isn't on a keyboard. Neither tells them apart.
 import unicode
 
+// This looks like a space, though Unicode doesn't count it as one.
+const blank_braille: Char = '\u{2800}'
+
 pub fn is_blank(name: Str) -> Bool {
-  name.chars.all(c => c.is_space() or unicode.is_default_ignorable(c))
+  name.chars.all(c => c.is_space() or c == blank_braille or is_ignored(c))
+}
+
+fn is_ignored(c: Char) -> Bool {
+  match c {
+    '\u{0}'..='\u{1f}' | '\u{7f}'..='\u{9f}' => not c.is_space()  // The control characters.
+    '\u{fff9}'..='\u{fffb}' => true                               // These mark an annotation.
+    else => unicode.is_default_ignorable(c)
+  }
 }
 
 // Two names have the same key if they differ only in case, spacing, invisible characters or how an
@@ -12,7 +23,7 @@ pub fn key(name: Str) -> Text {
   var visible = ""
   visible.reserve(name.size)
   for c in name.chars {
-    if not unicode.is_default_ignorable(c) { visible.push_char(c) }
+    if not is_ignored(c) { visible.push_char(c) }
   }
 
   // Case is folded first, since that turns ŉ into an apostrophe and an n.
@@ -24,6 +35,7 @@ pub fn key(name: Str) -> Text {
       '\u{201c}' | '\u{201d}' => folded.push('"')
       '\u{2010}'..='\u{2014}' | '\u{2212}' => folded.push('-')
       'ı' => folded.push('i')  // In Turkish, its capital is I.
+      names.blank_braille => folded.push(' ')
       else => folded.push_char(c)
     }
   }

@@ -178,7 +178,7 @@ type Reading = ignored | space | seen
 
 fn reading_of(c: Char) -> Reading {
   if c.is_space() or Int(c) == 0x2800 { return :space }
-  is_listed = Int(c) is 0..=0x1f | 0x7f..=0x9f | 0xfff9..=0xfffb
+  is_listed = unicode.category(c) is :control or 0xfff9 <= Int(c) <= 0xfffb
   if is_listed or unicode.is_default_ignorable(c) { :ignored } else { :seen }
 }
 
