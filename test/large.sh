@@ -40,7 +40,8 @@ grep -q '^TOTAL DUE, USD  *92,233,720,368,547,758\.07$' out
 awk 'BEGIN {
   printf "{\"invoice\": {\"number\": \"last\"}, \"earlier_invoices\": ["
   for (r = 0; r < 1000; r++) {
-    printf "%s{\"number\": \"%d\", \"through\": \"2027-03-01\", \"holders\": [", (r ? "," : ""), r
+    printf "%s{\"number\": \"%d\", \"through\": \"2027-03-01\",", (r ? "," : ""), r
+    printf "\"company\": \"Long Run\", \"currency\": \"USD\", \"earlier_count\": %d, \"holders\": [", r
     for (w = 0; w < 300; w++) printf "%s{\"name\": \"H%d\", \"billed\": 5}", (w ? "," : ""), w
     printf "]}"
   }
@@ -51,6 +52,14 @@ tail -c +2 long.json >> staged.json
 "$PROGRAM" staged.json > out
 grep -q '^TOTAL DUE, USD  *0\.00$' out
 grep -q '^TOTAL CREDIT, USD  *30,000\.00$' out
+
+# If the last of those was made after one more, that one is missing.
+sed 's/"earlier_count": 999,/"earlier_count": 1000,/' staged.json > gap.json
+code=0
+"$PROGRAM" gap.json > out 2> err || code=$?
+test "$code" = 1
+test ! -s out
+grep -qF 'a record is missing: the earlier invoice "999"' err
 
 # If those invoices billed 4.89 each, an interim one has 10.00 left for every holder, and holds it over.
 sed -e 's/"billed": 5/"billed": 4.89/g' \

@@ -8,6 +8,7 @@ cd caller
 stet add "$library" local/royalties
 
 cat > src/caller.stet <<'END'
+import json
 import time
 import local/royalties { Agreement, Evening, Holder, Problem, Run, RunningTime, Stage }
 
@@ -50,6 +51,21 @@ test "a caller can bill in stages" {
   run.evenings[0].receipts = 5000
   bill = royalties.calculate(run)
   expect bill.total == 0 and bill.total_credit == 50
+
+  other = Run { ..run, company: "Lake Dance" }
+  expect royalties.calculate(other) fails Problem.other_company_in_record("1", "Harbor Ballet")
+
+  run.invoice = Stage { number: "3" }
+  run.earlier_invoices = [bill.record else panic("it has a number")]
+  expect royalties.calculate(run) fails Problem.missing_record("2", 1, 0)
+}
+
+test "a caller can read hours from JSON, and tell whose running time was refused" {
+  text = json.encode(run_of("Dawn"))
+  expect json.decode_strict<Run>(text.replace("30:00", "0:30:00")) == run_of("Dawn")
+
+  wrong = text.replace("30:00", "30:60")
+  expect json.decode_strict<Run>(wrong) fails json.Error { path: "works.Dawn", .. }
 }
 
 test "a caller can hold over a small amount" {
