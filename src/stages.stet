@@ -74,6 +74,7 @@ pub proof fn own_record_is_accepted(run: Run, next: Run, record: Record, stage: 
   require validation.may_follow(stage, record)
   claim if calculate(next) fails _ { calculate(next) fails money.TooLarge {} }
 
+  // The new record is valid, and the earlier ones stay so with one more beside them.
   prove validation.has_valid_entries(record, next)
   prove every each in run.earlier_invoices + [record] {
     validation.has_valid_entries(each, next)
@@ -84,6 +85,8 @@ pub proof fn own_record_is_accepted(run: Run, next: Run, record: Record, stage: 
   prove validation.are_distinct(next.earlier_invoices, each => names.key(each.number))
   prove validation.has_valid_records(next)
   prove validation.is_valid(next)
+
+  // It credits nobody more than was billed.
   prove every i in 0..run.holders.size { ledger.cents_before(run.holders[i], next) >= 0 } by {
     own_entry(run.holders, record, i)
   }
