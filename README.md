@@ -24,20 +24,27 @@ can be left out, and any other is refused.
 
 | Object | Fields |
 |-|-|
-| run | `company`, `currency`, [`permitted_costs`]: kinds of cost, `works`: each title with its running time, such as `"28:30"`, `evenings`, `holders`, [`invoice`], [`earlier_invoices`]: records, [`minimum_bill`]: an amount |
+| run | `company`, `currency`, [`permitted_costs`]: kinds of cost, `works`: each title with its running time, such as `"28:30"` or `"1:30:00"`, `evenings`, `holders`, [`invoice`], [`earlier_invoices`]: records, [`minimum_bill`]: an amount |
 | evening | `date`, [`label`], `program`: the titles that were performed, `receipts`, [`costs`] |
 | cost | `kind`, `amount` |
 | holder | `name`, [`advance`], [`agreements`], [`fees`] |
 | agreement | `work`, `role`: `choreographer`, `composer` or `notator`, [`percent`], [`guarantee`]: `{"per_evening": 150}` or `{"per_run": 2000}` |
 | fee | `kind`: `score_rental` or `coaching`, `description`, `rate`, [`quantity`] |
 | invoice | `number`: a name, such as `"2027-014"`, [`through`]: a date |
-| record | `number`, [`through`], `holders`: entries |
+| record | `number`, [`through`], [`company`], [`currency`], [`earlier_count`]: a whole number, 0 or more, `holders`: entries |
 | entry | `name`, [`billed`], [`credited`] |
 
 A run has one currency, which is only a label, and every currency is billed to two decimal places.
 So 10% of 1,005 yen is billed as 100.50, and an amount in dinars with three places is refused.
 
+A running time is minutes and seconds, or hours, minutes and seconds. **"1:30" is 90 seconds,** so
+write an hour and a half as "1:30:00" or "90:00". An invoice shows either as 90:00.
+
+When a date has several performances, each needs its own label. An evening can't have two costs of the
+same kind and amount, permitted or not, so if both are real, enter their sum.
+
 A work that owes no royalty is listed in `works`, and has no agreement. A holder may have only fees.
+An excerpt is listed as a work of its own, and needs its own agreements, or it earns nothing.
 
 An agreement needs a percent above 0 or a guarantee, even if its work wasn't performed, or the run
 is refused. `"guarantee": null` means no guarantee. To record a waived royalty, leave out the
@@ -70,6 +77,9 @@ rents out a score for 400.00.
    "record": {
      "number": "1",
      "through": "2027-03-05",
+     "company": "Harbor Ballet",
+     "currency": "USD",
+     "earlier_count": 0,
      "holders": [
        { "name": "Ann", "billed": 0.00, "credited": 0.00 },
        { "name": "Bo", "billed": 120.00, "credited": 0.00 },
@@ -101,14 +111,25 @@ These are refused:
 
 - earlier invoices without `invoice`
 - a number that's used twice, counting this invoice's
+- a record whose `company` or `currency` differs from the run's
+- a record that shows that another is missing: its `earlier_count`, which is how many records were in
+  `earlier_invoices` when it was made, is more than the number of other records
 - a record's holder who isn't in the run, or is in that record twice
 - a holder whose earlier credits add up to more than their earlier bills
 - an interim invoice after a final one
 - a `through` before an earlier invoice's (the same date is fine)
 
 So if someone was billed for by mistake, keep their name in `holders` and remove their agreements and
-fees. The next final invoice credits it all. Nothing is remembered between invoices, so whatever was
-on a record that you leave out is billed again.
+fees. The next final invoice credits it all.
+
+Nothing is remembered between invoices but their records, so there are limits:
+
+- Leaving out the newest record isn't noticed, and whatever was on it is billed again. Nor is using a
+  record from the same company's other run.
+- A saved record may lack `company`, `currency` or `earlier_count`, and is checked only by those it has.
+- Correcting the company's name means correcting it in the records too.
+- Changed terms apply from the run's start. With a new percent, or a new holder of the rights, the
+  evenings that were already billed are worked out again.
 
 ## Holding over small amounts
 
@@ -144,10 +165,12 @@ minimum changes nothing.
 
 ## When two names are the same
 
-Kinds of cost and a record's holders are matched, and repeated holders, listed titles, labels and
-invoice numbers are found, without regard to case, invisible characters or how an accent was typed.
-Spaces at either end are ignored, and any gap between words counts as one space. Turkish ı and İ count
-as i, and each of these groups counts as one mark:
+Kinds of cost and a record's company, currency and holders are matched, and repeated holders, listed
+titles, labels, costs and invoice numbers are found, without regard to case, invisible characters or
+how an accent was typed. The invisible characters are Unicode's default ignorable ones, U+FFF9 to
+U+FFFB, and every control character that isn't white space. U+2800, a blank Braille cell, counts as a
+space. Spaces at either end are ignored, and any gap between words counts as one space. Turkish ı and
+İ count as i, and each of these groups counts as one mark:
 
 - apostrophes: U+0027, U+2018, U+2019 and U+02BC
 - double quotes: U+0022, U+201C and U+201D
@@ -170,6 +193,10 @@ does no input or output, and fails with `TooLarge` or a `Problem`, which has a c
 `Stage`, and push each invoice's `record` onto its `earlier_invoices`. To hold over small amounts,
 set its `minimum_bill` too. The fields that only some invoices have in JSON are optionals, which are
 none on the others.
+
+If you read a run from JSON, use `json.decode_strict`, as the command does. With `json.decode`, a
+misspelled field such as "advnce" is lost. When a running time is refused, the error's `path` and
+`public_message()` name the work, though `"{e}"` leaves it out.
 
 ```stet
 import time
@@ -217,7 +244,7 @@ The library and the command share one calculation, `invoice.calculate`. For ever
 - An amount is held over just when the invoice is interim and the amount is below the run's
   `minimum_bill`. It's held over whole, and the record has that holder billed 0.00.
 - The three totals are the sums of what's due, credited and held over, and the record has what each
-  holder is due and credited.
+  holder is due and credited. It also has the run's company and currency, and its number of records.
 - Nobody is credited more than was billed for them, or both billed and credited.
 
 Comparing one invoice with another (src/stages.stet):
@@ -226,6 +253,10 @@ Comparing one invoice with another (src/stages.stet):
   the run gives them, whatever the earlier invoices were.
 - Invoicing again under a new number, with the last record added and nothing else changed, bills and
   credits nothing.
+- An invoice's record is refused in a run with another company or currency, or with fewer other
+  records than the invoice was made with.
+- Adding an invoice's record to its own run never gets the run refused for a mistake, if the next
+  invoice has a new number, and is either final or follows an interim one that stops no later.
 - Adding a `minimum_bill` changes nobody's credit or overbilled amount. It changes what a holder is
   due only if their own amount is held over.
 
@@ -233,11 +264,13 @@ A run is always refused if it has any of these mistakes:
 
 - a work or a holder that's listed twice
 - two evenings with the same date and label
+- a performance with no label that shares its date
+- two costs of the same kind and amount on one evening
 - two agreements for the same holder, work and role
 - a title that isn't listed in `works`
 - a work whose percents add up to over 100
 - an agreement with neither a percent above 0 nor a guarantee
-- one of the six mistakes under [Billing in stages](#billing-in-stages)
+- one of the eight mistakes under [Billing in stages](#billing-in-stages)
 
 Any other run is refused only as too large, and only if one of these really is above
 92,233,720,368,547,758.07: any evening's permitted costs, a holder's royalties before the advance,
@@ -248,10 +281,10 @@ All of these proofs have three limits:
 - They cover the calculation, if it doesn't run out of memory. Reading a run and printing its invoice
   are only tested. The command also refuses what it can't read as a run, such as a negative amount.
 - Deciding [when two names are the same](#when-two-names-are-the-same) is only tested. That's how
-  permitted costs, repeats and a holder's earlier bills are found. Someone who's entered under two
-  different names is paid twice.
-- Earlier bills and credits are just those in `earlier_invoices`. Nothing checks that the list is
-  complete, or that it matches what was really sent for this run.
+  permitted costs, repeats, another company's or currency's records and a holder's earlier bills are
+  found. Someone who's entered under two different names is paid twice.
+- Earlier bills and credits are just those in `earlier_invoices`. A list that passes the checks can
+  still be incomplete, or differ from what was really sent for this run.
 
 ## What's only tested
 
@@ -261,7 +294,7 @@ All of these proofs have three limits:
 - That the command and royalties.stet pass a run to `invoice.calculate`, and its invoice back.
 - Reading JSON and running times. That includes refusing an unknown field, a field or a title that's
   given twice, and a guarantee with both `per_evening` and `per_run`.
-- Which mistake a refusal names, which listed title it gives, the error messages and the exit codes.
+- Which mistake a refusal names, which title or record it gives, the error messages and the exit codes.
 - The printed and JSON invoices, and that a record reads back from JSON. The printed box office,
   royalties, advances, fees, earlier bills, credits, amounts held over and totals are checked on
   generated runs. The layout, and the note that a guarantee is short, are checked on examples.
