@@ -197,17 +197,19 @@ test "each cost is deducted or shown as not permitted, as in the model" (plan: P
 test "one more cost is refused just if its evening has one of that kind and amount" (
   plan: Plan,
   typed: TypedKind,
+  position: u8,
 ) {
-  for i, night in plan.nights {
-    first = night.expenses().first() else continue
-    cost = to_cost(Expense { typed, cents: first.cents })
-    var run = to_run(plan)
-    run.evenings[i].costs.push(cost)
-    if night.costs.has((typed.kind, first.cents)) {
-      expect invoice.calculate(run) fails Problem.repeated_cost(march(1), cost.kind, cost.amount)
-    } else {
-      expect invoice.calculate(run) succeeds
-    }
+  if plan.nights.is_empty() { return }
+  at = Int(position) % plan.nights.size
+  first = plan.nights[at].expenses().first() else return
+  cost = to_cost(Expense { typed, cents: first.cents })
+  var run = to_run(plan)
+  run.evenings[at].costs.push(cost)
+
+  if plan.nights[at].costs.has((typed.kind, first.cents)) {
+    expect invoice.calculate(run) fails Problem.repeated_cost(march(1), cost.kind, cost.amount)
+  } else {
+    expect invoice.calculate(run) succeeds
   }
 }
 
