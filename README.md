@@ -7,7 +7,7 @@ advances, adds fees, and returns an invoice with each rights holder's share. A l
 [billed in stages](#billing-in-stages) and corrected, and small amounts can be
 [held over](#holding-over-small-amounts).
 
-[NOTES.md](NOTES.md) has the rules for guarantees, advances and rounding, and any open question.
+[NOTES.md](NOTES.md) has the rules for guarantees, advances and rounding.
 
 ## The command
 
@@ -127,6 +127,7 @@ Nothing is remembered between invoices but their records, so there are limits:
 - Leaving out the newest record isn't noticed, and whatever was on it is billed again. Nor is using a
   record from the same company's other run.
 - A saved record may lack `company`, `currency` or `earlier_count`, and is checked only by those it has.
+- Records' counts aren't compared with each other.
 - Correcting the company's name means correcting it in the records too.
 - Changed terms apply from the run's start. With a new percent, or a new holder of the rights, the
   evenings that were already billed are worked out again.

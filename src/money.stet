@@ -31,7 +31,7 @@ pub spec fn nearest(numerator: Int, denominator: Int) -> Int {
   (2 * numerator + denominator) / (2 * denominator)
 }
 
-// Whether a Money can hold this many cents. The limit is the one in NOTES.md.
+// Whether a Money can hold this many cents. The limit is the one in README.md.
 pub spec fn fits(cents: Int) -> Bool { cents <= 92_233_720_368_547_758_07 }
 
 pub fn add(a: Money, b: Money) -> Money {
