@@ -1,5 +1,6 @@
 import ./problem { Problem }
 import ./run { Agreement, Cost, Evening, Fee, Holder }
+import ./running_time { RunningTime }
 import ./samples { evening, interim, march, premiere, season }
 
 fn holder(name: Name, agreement: Agreement, advance: Money = 0) -> Holder {
@@ -28,6 +29,24 @@ test "a run with no evenings owes only its fees" {
   }
 
   expect calculate(season([], [ines, archive])).total == 400
+}
+
+test "an evening's loss isn't carried to another, and its guarantees still apply" {
+  var run = Run { ..premiere(["Ann", "Bo"], "Dawn"), permitted_costs: ["tax"] }
+  loss = Evening { ..evening(5, ["Dawn"], 300), costs: [Cost { kind: "tax", amount: 500 }] }
+  run.evenings = [loss, evening(6, ["Dawn"], 1000)]
+  run.holders[1].agreements[0].guarantee = :per_evening(40)
+  expect calculate(run).holders.map(each => each.due) == [100, 140]
+}
+
+test "an excerpt earns only under an agreement of its own" {
+  var run = premiere(["Ann"], "Dawn")
+  run.works["Dawn (solo)"] = RunningTime { seconds: 300 }
+  run.evenings.push(evening(6, ["Dawn (solo)"], 1000))
+  expect calculate(run).holders[0].due == 100
+
+  run.holders[0].agreements.push(Agreement { work: "Dawn (solo)", role: :composer, percent: 5 })
+  expect calculate(run).holders[0].due == 150
 }
 
 test "an invoice whose total doesn't fit is refused" {

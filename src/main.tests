@@ -45,6 +45,15 @@ test "a missing file exits with 2" with scenarios {
   })
 }
 
+test "a misspelled option exits with 2, prints no invoice and suggests the right one"
+    with scenarios {
+  with_tool(() => {
+    outcome = run_command("--jsno spring.json")
+    expect outcome.exit_code == 2 and outcome.stdout == ""
+    expect outcome.stderr.contains("Did you mean --json?")
+  })
+}
+
 // Each row changes one piece of the example.
 table Mistake      | right: Str                         | wrong: Str          | message: Str {
   negative         | "13000.00"                         | "-1"                | `"evenings[0].receipts": must be at least 0`
@@ -280,8 +289,27 @@ test "a record gives its company, currency and count, though the earlier ones do
   })
 }
 
+test "a record's company, currency and count may each be null" with scenarios {
+  record = `{ "number": "1", "company": null, "currency": null, "earlier_count": null, `
+    + `"holders": [{ "name": "Ann", "billed": 30 }] }`
+  input = json.encode(Run { ..premiere(["Ann"]), invoice: final("2") })
+    .replace(`"earlier_invoices":[]`, "\"earlier_invoices\":[{record}]")
+
+  with_tool(() => {
+    bill = json.decode_strict<invoice.Invoice>(run_command("--json", input: input).stdout)
+    own = bill.record else panic("it has a number")
+    expect bill.total == 70
+    expect own.company == "Harbor Ballet" and own.currency == "USD" and own.earlier_count == 1
+  })
+}
+
 test "a record's count is a whole number, 0 or more" with scenarios {
-  (count, message) = each(("-1", "must be at least 0"), ("1.5", "must be a whole number"))
+  (count, message) = each(
+    ("-1", "must be at least 0"),
+    ("1.5", "must be a whole number"),
+    ("0.0", "must be a whole number, without a point"),
+  )
+
   expect_refused(
     correction.replace(`"number": "1"`, "\"number\": \"1\", \"earlier_count\": {count}"),
     "\"earlier_invoices[0].earlier_count\": {message}",

@@ -2,7 +2,7 @@
 import ./invoice { calculate }
 import ./problem { Problem }
 import ./run { Entry, Fee, Name, Record, Run }
-import ./samples { final, interim, monthly_records, premiere, record_of, three_months }
+import ./samples { billing, final, interim, monthly_records, premiere, record_of, three_months }
 
 // The run in examples/correction.json, with just these of its records, in this order.
 fn correction(numbers: [Int]) -> Run {
@@ -37,6 +37,12 @@ test "two invoices that were each made with no earlier record can both be entere
 
   bill = calculate(Run { ..run, invoice: final("3"), earlier_invoices })
   expect bill.total == 0 and bill.total_credit == 100 and bill.record?.earlier_count == 2
+}
+
+test "records' counts aren't compared with each other" {
+  earlier_invoices =
+    ["2", "3"].map(number => Record { ..billing(number, "Ann", 30), earlier_count: 1 })
+  expect calculate(Run { ..premiere(["Ann"]), invoice: final("4"), earlier_invoices }).total == 40
 }
 
 // A run for Lake Dance in EUR, whose one record gives this company and currency.

@@ -2,7 +2,7 @@
 import time
 import ./invoice
 import ./money { Money }
-import ./run { Agreement, Evening, Fee, Holder, Name, Program, Record, Run, Stage }
+import ./run { Agreement, Entry, Evening, Fee, Holder, Name, Program, Record, Run, Stage }
 import ./running_time { RunningTime }
 
 pub fn march(day: Int) -> time.Date { time.Date.of(2027, 3, day) else panic("not a day in March") }
@@ -28,14 +28,14 @@ pub fn season(take evenings: List<Evening>, take holders: List<Holder> = []) -> 
   }
 }
 
-// Dawn Passage takes 1,000.00 on one evening, and each of these composers has 10% of it.
-pub fn premiere(composers: [Name]) -> Run {
-  terms = Agreement { work: "Dawn Passage", role: :composer, percent: 10 }
+// One work takes 1,000.00 on the 5th of March, and each of these composers has 10% of it.
+pub fn premiere(composers: [Name], title: Name = "Dawn Passage") -> Run {
+  terms = Agreement { work: title, role: :composer, percent: 10 }
   Run {
     company: "Harbor Ballet",
     currency: "USD",
-    works: Map.of_pairs([("Dawn Passage", RunningTime { seconds: 1800 })]),
-    evenings: [evening(5, ["Dawn Passage"], 1000)],
+    works: Map.of_pairs([(title, RunningTime { seconds: 1800 })]),
+    evenings: [evening(5, [title], 1000)],
     holders: composers.map(name => Holder { name, agreements: [terms] }),
   }
 }
@@ -75,6 +75,11 @@ pub fn three_months(take stage: Stage?, take earlier_invoices: List<Record> = []
 }
 
 pub fn record_of(run: Run) -> Record { invoice.calculate(run).record else panic("it has a number") }
+
+// The record of a final invoice that has just one holder.
+pub fn billing(number: Name, name: Name, billed: Money, credited: Money = 0) -> Record {
+  Record { number, holders: [Entry { name, billed, credited }] }
+}
 
 // The records of the first `count` invoices for those months, which are "1", "2" and the final "3".
 pub fn monthly_records(count: Size) -> List<Record> {

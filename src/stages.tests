@@ -2,8 +2,10 @@
 import ./invoice { Invoice, calculate }
 import ./money { Money }
 import ./problem { Problem }
-import ./run { Agreement, Cost, Entry, Fee, Holder, Name, Record, Run }
-import ./samples { date, final, interim, monthly_records, record_of, three_months }
+import ./run { Agreement, Cost, Entry, Evening, Fee, Holder, Record, Run, Stage }
+import ./samples {
+  billing, date, final, interim, monthly_records, premiere, record_of, three_months,
+}
 
 const largest: Money = 92233720368547758.07
 
@@ -61,10 +63,6 @@ test "a later evening can't be entered twice, or have costs that are too large" 
 
 fn credits(bill: Invoice) -> List<Money?> { bill.holders.map(holder => holder.credit) }
 
-fn billing(number: Name, name: Name, billed: Money, credited: Money = 0) -> Record {
-  Record { number, holders: [Entry { name, billed, credited }] }
-}
-
 test "an invoice's record lists every holder, even one who's due nothing" {
   expect monthly_records(1)[0] == Record {
     number: "1",
@@ -119,6 +117,27 @@ test "a final invoice credits what was overbilled, once, and not out of the tota
   fifth = calculate(run)
   expect fifth.holders[0].billed_before == 400
   expect fifth.total == 0 and fifth.total_credit == 0
+}
+
+// Dawn takes 1,000.00 in March and again in April. Ann's 10% of March has been billed.
+fn billed_for_march(take stage: Stage) -> Run {
+  var run = Run { ..premiere(["Ann"], "Dawn"), invoice: stage }
+  run.evenings.push(Evening { ..run.evenings[0], date: date("2027-04-05") })
+  run.earlier_invoices = [Record { ..billing("1", "Ann", 100), through: date("2027-03-31") }]
+  run
+}
+
+test "a new percent applies from the run's start" {
+  var run = billed_for_march(interim("2", "2027-04-30"))
+  run.holders[0].agreements[0].percent = 20
+  expect calculate(run).total == 300
+}
+
+test "a new holder of the rights is owed from the run's start, and the old one is credited" {
+  var run = billed_for_march(final("2"))
+  run.holders = [Holder { name: "Ann" }, Holder { ..run.holders[0], name: "Ann's estate" }]
+  bill = calculate(run)
+  expect dues(bill) == [0, 200] and credits(bill) == [100, 0]
 }
 
 test "a record may spell a name in another way" {
