@@ -1,3 +1,5 @@
+import ./samples { largest }
+
 const longest: Seconds = 9223372036854775807
 
 test "the odd cents go to the shares that lost most, wherever they are" {
@@ -18,7 +20,7 @@ test "a share that comes out exact gets no odd cent" {
 }
 
 test "the largest amount is divided among the longest works" {
-  expect by_time(92233720368547758.07, [1, longest, longest])
+  expect by_time(largest, [1, longest, longest])
     == [0.01, 46116860184273879.03, 46116860184273879.03]
 }
 

@@ -1,4 +1,4 @@
-import ./samples { evening, march, season }
+import ./samples { evening, largest, march, season }
 
 fn amounts(night: Evening) -> List<Money> {
   settle(night, season([])).shares.map(share => share.amount)
@@ -36,7 +36,7 @@ test "costs above the receipts leave nothing to divide" {
 }
 
 test "the largest receipts are divided exactly" {
-  expect amounts(evening(1, ["Dawn", "Folk"], 92233720368547758.07))
+  expect amounts(evening(1, ["Dawn", "Folk"], largest))
     == [69175290276410818.55, 23058430092136939.52]
 }
 

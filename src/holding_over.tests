@@ -2,20 +2,13 @@
 import ./invoice { Invoice, calculate }
 import ./money { Money }
 import ./run { Entry, Fee, Holder, Record, Run, Stage }
-import ./samples { final, interim, record_of, three_months, with_minimum }
-
-const largest: Money = 92233720368547758.07
-
-fn dues(bill: Invoice) -> List<Money> { bill.holders.map(holder => holder.due) }
+import ./samples {
+  dues, final, followed_by, interim, largest, record_of, three_months, with_minimum,
+}
 
 fn held_over(bill: Invoice) -> List<Money?> { bill.holders.map(holder => holder.held_over) }
 
 fn through_march(minimum: Money = 150) -> Run { with_minimum(minimum, interim("1", "2027-03-31")) }
-
-// The run as it's entered for its next invoice.
-fn followed_by(run: Run, take stage: Stage) -> Run {
-  Run { ..run, invoice: stage, earlier_invoices: run.earlier_invoices + [record_of(run)] }
-}
 
 fn through_april() -> Run { followed_by(through_march(), interim("2", "2027-04-30")) }
 

@@ -1,7 +1,7 @@
 import ./problem { Problem }
 import ./run { Agreement, Cost, Evening, Fee, Holder }
 import ./running_time { RunningTime }
-import ./samples { evening, interim, march, premiere, season }
+import ./samples { dues, evening, interim, largest, march, premiere, season }
 
 fn holder(name: Name, agreement: Agreement, advance: Money = 0) -> Holder {
   Holder { name, advance, agreements: [agreement] }
@@ -16,9 +16,9 @@ test "a work that owes no royalty still takes its share of the evening" {
 test "one holder's advance doesn't come off another's share" {
   ines = holder("Ines", Agreement { work: "Dawn", role: :choreographer, percent: 10 }, advance: 900)
   omar = holder("Omar", Agreement { work: "Dawn", role: :composer, percent: 4 })
-  invoice = calculate(season([evening(1, ["Dawn"], 1000)], [ines, omar]))
-  expect invoice.holders.map(each => each.due) == [0, 40]
-  expect invoice.total == 40
+  bill = calculate(season([evening(1, ["Dawn"], 1000)], [ines, omar]))
+  expect dues(bill) == [0, 40]
+  expect bill.total == 40
 }
 
 test "a run with no evenings owes only its fees" {
@@ -36,7 +36,7 @@ test "an evening's loss isn't carried to another, and its guarantees still apply
   loss = Evening { ..evening(5, ["Dawn"], 300), costs: [Cost { kind: "tax", amount: 500 }] }
   run.evenings = [loss, evening(6, ["Dawn"], 1000)]
   run.holders[1].agreements[0].guarantee = :per_evening(40)
-  expect calculate(run).holders.map(each => each.due) == [100, 140]
+  expect dues(calculate(run)) == [100, 140]
 }
 
 test "an excerpt earns only under an agreement of its own" {
@@ -54,8 +54,6 @@ test "an invoice whose total doesn't fit is refused" {
   run = season([evening(1, ["Dawn"], 0)], [holder("Ines", terms), holder("Omar", terms)])
   expect calculate(run) fails money.TooLarge {}
 }
-
-const largest: Money = 92233720368547758.07
 
 // The totals that can be too large.
 type Total = permitted_costs | percentages | guarantees | royalties | fees | due | whole_invoice
@@ -150,7 +148,7 @@ test "a holder who's entered again with a curly apostrophe isn't paid twice" {
 
 test "names that differ by a missing apostrophe or accent are each paid" {
   bill = calculate(premiere(["Pat O'Brien", "Pat OBrien", "Ines", "In\u{e9}s"]))
-  expect bill.holders.map(each => each.due) == [100, 100, 100, 100]
+  expect dues(bill) == [100, 100, 100, 100]
   expect bill.total == 400
 }
 
@@ -226,7 +224,7 @@ test "each holder's percentage is rounded by itself" {
   var run = premiere(["Ann", "Omar"])
   run.evenings[0].receipts = 1000.01
   for edit composer in run.holders { composer.agreements[0].percent = 50 }
-  expect calculate(run).holders.map(each => each.due) == [500.01, 500.01]
+  expect dues(calculate(run)) == [500.01, 500.01]
 }
 
 test "a currency that has no cents is billed to two places too" {

@@ -1,4 +1,4 @@
-const largest: Money = 92233720368547758.07
+import ./samples { largest }
 
 test "a percentage is rounded to the nearest cent, and half a cent goes up" {
   expect percent_of(1000.00, 2.5) == 25.00

@@ -2,7 +2,9 @@ import ./model { History, Plan }
 import ./money { Quantity }
 import ./run { Agreement, Cost, Entry, Evening, Fee, FeeKind, Holder, Record, Run, Stage }
 import ./running_time { RunningTime }
-import ./samples { evening, final, interim, monthly_records, season, three_months, with_minimum }
+import ./samples {
+  corrected_may, evening, final, interim, monthly_records, season, three_months, with_minimum,
+}
 
 // The amount in a line's right-hand column, if it has one.
 fn printed_amount(line: Str) -> Amount? {
@@ -301,9 +303,7 @@ test "what was overbilled brings a holder's lines back to zero, and has no total
 }
 
 test "a credit brings a holder's lines back to zero, and has its own total" {
-  var run = three_months(final("4"), monthly_records(3))
-  run.evenings[2].receipts = 8000
-  bill = invoice.calculate(run)
+  bill = invoice.calculate(corrected_may())
   expect section(bill, "-400.00", "Holder: Bo")
     == ["Owed to date: 400.00", "Billed before -500.00", "Credit to the company 100.00", "Due 0.00"]
   expect render(bill).lines().last_items(2).map(line => unpadded(line))

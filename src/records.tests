@@ -2,15 +2,12 @@
 import ./invoice { calculate }
 import ./problem { Problem }
 import ./run { Entry, Fee, Name, Record, Run }
-import ./samples { billing, final, interim, monthly_records, premiere, record_of, three_months }
+import ./samples { billing, corrected_may_with_coaching, final, interim, premiere, record_of }
 
-// The run in examples/correction.json, with just these of its records, in this order.
+// The corrected run, with just these of its records, in this order.
 fn correction(numbers: [Int]) -> Run {
-  records = monthly_records(3)
-  var run = three_months(final("4"), numbers.map(number => records[number - 1]))
-  run.evenings[2].receipts = 8000
-  run.holders[2].fees.push(Fee { kind: :coaching, description: "notes session", rate: 50 })
-  run
+  run = corrected_may_with_coaching()
+  Run { ..run, earlier_invoices: numbers.map(number => run.earlier_invoices[number - 1]) }
 }
 
 test "a complete list of records is accepted in any order" {

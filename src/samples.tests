@@ -1,9 +1,13 @@
-// Small runs that the tests build on.
+// The small runs and the helpers that several files of tests share.
 import time
-import ./invoice
+import ./invoice { Invoice }
 import ./money { Money }
 import ./run { Agreement, Entry, Evening, Fee, Holder, Name, Program, Record, Run, Stage }
 import ./running_time { RunningTime }
+
+pub const largest: Money = 92233720368547758.07
+
+pub fn dues(bill: Invoice) -> List<Money> { bill.holders.map(holder => holder.due) }
 
 pub fn march(day: Int) -> time.Date { time.Date.of(2027, 3, day) else panic("not a day in March") }
 
@@ -76,6 +80,11 @@ pub fn three_months(take stage: Stage?, take earlier_invoices: List<Record> = []
 
 pub fn record_of(run: Run) -> Record { invoice.calculate(run).record else panic("it has a number") }
 
+// The run as it's entered for its next invoice.
+pub fn followed_by(run: Run, take stage: Stage) -> Run {
+  Run { ..run, invoice: stage, earlier_invoices: run.earlier_invoices + [record_of(run)] }
+}
+
 // The record of a final invoice that has just one holder.
 pub fn billing(number: Name, name: Name, billed: Money, credited: Money = 0) -> Record {
   Record { number, holders: [Entry { name, billed, credited }] }
@@ -89,6 +98,20 @@ pub fn monthly_records(count: Size) -> List<Record> {
   }
 
   records
+}
+
+// The final invoice "4", after May's receipts have turned out to be 8,000.00.
+pub fn corrected_may() -> Run {
+  var run = three_months(final("4"), monthly_records(3))
+  run.evenings[2].receipts = 8000
+  run
+}
+
+// The Archive is owed 50.00 for coaching too, as in examples/correction.json.
+pub fn corrected_may_with_coaching() -> Run {
+  var run = corrected_may()
+  run.holders[2].fees.push(Fee { kind: :coaching, description: "notes session", rate: 50 })
+  run
 }
 
 // Those months again, with a minimum bill.

@@ -4,12 +4,9 @@ import ./money { Money }
 import ./problem { Problem }
 import ./run { Agreement, Cost, Entry, Evening, Fee, Holder, Record, Run, Stage }
 import ./samples {
-  billing, date, final, interim, monthly_records, premiere, record_of, three_months,
+  billing, corrected_may_with_coaching, date, dues, final, followed_by, interim, largest,
+  monthly_records, premiere, three_months,
 }
-
-const largest: Money = 92233720368547758.07
-
-fn dues(bill: Invoice) -> List<Money> { bill.holders.map(holder => holder.due) }
 
 test "a first invoice that's final gives what a single one does" {
   bill = calculate(three_months(each(none, final("1"))))
@@ -96,25 +93,19 @@ test "an interim invoice credits nothing, and later evenings absorb what was ove
   expect corrected.holders.map(holder => holder.owed_to_date) == [0, 140, 400]
   expect corrected.holders.map(holder => holder.overbilled) == [200, 100, 0]
 
-  run.earlier_invoices.push(record_of(run))
-  run.invoice = final("3")
-  last = calculate(run)
+  last = calculate(followed_by(run, final("3")))
   expect dues(last) == [50, 260, 0] and last.total == 310
   expect credits(last) == [0, 0, 0] and last.total_credit == 0
 }
 
 test "a final invoice credits what was overbilled, once, and not out of the total due" {
-  var run = three_months(final("4"), monthly_records(3))
-  run.evenings[2].receipts = 8000
-  run.holders[2].fees.push(Fee { kind: :coaching, description: "notes", rate: 50 })
+  run = corrected_may_with_coaching()
   fourth = calculate(run)
   expect dues(fourth) == [0, 0, 50] and fourth.total == 50
   expect credits(fourth) == [100, 0, 0] and fourth.total_credit == 100
   expect fourth.holders.all(holder => holder.overbilled == 0)
 
-  run.earlier_invoices.push(record_of(run))
-  run.invoice = final("5")
-  fifth = calculate(run)
+  fifth = calculate(followed_by(run, final("5")))
   expect fifth.holders[0].billed_before == 400
   expect fifth.total == 0 and fifth.total_credit == 0
 }
