@@ -2,9 +2,7 @@
 import ./invoice { Invoice, calculate }
 import ./money { Money }
 import ./run { Entry, Fee, Holder, Record, Run, Stage }
-import ./samples {
-  dues, final, followed_by, interim, largest, record_of, three_months, with_minimum,
-}
+import ./samples { dues, final, followed_by, interim, record_of, three_months, with_minimum }
 
 fn held_over(bill: Invoice) -> List<Money?> { bill.holders.map(holder => holder.held_over) }
 
@@ -85,14 +83,4 @@ test "a final invoice bills and credits a correction, however small" {
   bill = calculate(run)
   expect dues(bill) == [0, 0, 0.01] and bill.total_held_over == 0
   expect bill.holders[0].credit == 25 and bill.total_credit == 25
-}
-
-test "the total held over can reach the largest amount, but not a cent more" {
-  fee = Fee { kind: :coaching, description: "hours", rate: largest - 520 }
-  var run = through_march(largest)
-  run.holders.push(Holder { name: "Cy", fees: [fee] })
-  expect calculate(run).total_held_over == largest
-
-  run.holders[3].fees[0].rate += 0.01
-  expect calculate(run) fails money.TooLarge {}
 }

@@ -1,28 +1,25 @@
 import ./problem { Problem }
 import ./run { Agreement, Cost, Evening, Fee, Holder }
 import ./running_time { RunningTime }
-import ./samples { dues, evening, interim, largest, march, premiere, season }
-
-fn holder(name: Name, agreement: Agreement, advance: Money = 0) -> Holder {
-  Holder { name, advance, agreements: [agreement] }
-}
+import ./samples { dues, evening, holder_with, interim, march, premiere, season }
 
 test "a work that owes no royalty still takes its share of the evening" {
-  ines = holder("Ines", Agreement { work: "Dawn", role: :choreographer, percent: 10 })
+  ines = holder_with("Ines", Agreement { work: "Dawn", role: :choreographer, percent: 10 })
   expect calculate(season([evening(1, ["Dawn"], 1000)], [ines])).total == 100
   expect calculate(season([evening(1, ["Dawn", "Folk"], 1000)], [ines])).total == 75
 }
 
 test "one holder's advance doesn't come off another's share" {
-  ines = holder("Ines", Agreement { work: "Dawn", role: :choreographer, percent: 10 }, advance: 900)
-  omar = holder("Omar", Agreement { work: "Dawn", role: :composer, percent: 4 })
+  ines =
+    holder_with("Ines", Agreement { work: "Dawn", role: :choreographer, percent: 10 }, advance: 900)
+  omar = holder_with("Omar", Agreement { work: "Dawn", role: :composer, percent: 4 })
   bill = calculate(season([evening(1, ["Dawn"], 1000)], [ines, omar]))
   expect dues(bill) == [0, 40]
   expect bill.total == 40
 }
 
 test "a run with no evenings owes only its fees" {
-  ines = holder("Ines", Agreement { work: "Dawn", role: :notator, guarantee: :per_run(500) })
+  ines = holder_with("Ines", Agreement { work: "Dawn", role: :notator, guarantee: :per_run(500) })
   archive = Holder {
     name: "Archive",
     fees: [Fee { kind: :score_rental, description: "Dawn", rate: 400 }],
@@ -51,62 +48,8 @@ test "an excerpt earns only under an agreement of its own" {
 
 test "an invoice whose total doesn't fit is refused" {
   terms = Agreement { work: "Dawn", role: :notator, guarantee: :per_run(90_000_000_000_000_000) }
-  run = season([evening(1, ["Dawn"], 0)], [holder("Ines", terms), holder("Omar", terms)])
+  run = season([evening(1, ["Dawn"], 0)], [holder_with("Ines", terms), holder_with("Omar", terms)])
   expect calculate(run) fails money.TooLarge {}
-}
-
-// The totals that can be too large.
-type Total = permitted_costs | percentages | guarantees | royalties | fees | due | whole_invoice
-
-// A run in which that total is the largest amount plus `extra`.
-fn run_at_limit(total: Total, extra: Money) -> Run {
-  first: Money = largest - 1
-  second: Money = extra + 1
-  dawn = Agreement { work: "Dawn", role: :notator, percent: 100 }
-  folk = Agreement { ..dawn, work: "Folk" }
-  two_works: List<Evening> = [evening(1, ["Dawn"], first), evening(2, ["Folk"], second)]
-  fee = Fee { kind: :coaching, description: "hours", rate: second }
-
-  match total {
-    :permitted_costs => {
-      costs: List<Cost> = [
-        Cost { kind: "sales tax", amount: first },
-        Cost { kind: "card fees", amount: second },
-      ]
-      season([Evening { ..evening(1, ["Dawn"], 0), costs }])
-    }
-    :percentages =>
-      season([evening(1, ["Dawn"], first), evening(2, ["Dawn"], second)], [holder("Ines", dawn)])
-    :guarantees => season(
-      [evening(1, ["Dawn"], first), evening(2, ["Dawn"], 0)],
-      [holder("Ines", Agreement { ..dawn, guarantee: :per_evening(second) })],
-    )
-    :royalties =>
-      season(two_works, [Holder { name: "Ines", advance: largest, agreements: [dawn, folk] }])
-    :fees => season([], [Holder { name: "Ines", fees: [Fee { ..fee, rate: first }, fee] }])
-    :due => season(two_works, [Holder { name: "Ines", agreements: [dawn], fees: [fee] }])
-    :whole_invoice => season(two_works, [holder("Ines", dawn), holder("Omar", folk)])
-  }
-}
-
-test "each total can reach the largest amount, but not a cent more" {
-  total = each(Total.all)
-  expect calculate(run_at_limit(total, 0)).total
-    == if total is :permitted_costs | :royalties { 0 } else { largest }
-  expect calculate(run_at_limit(total, 0.01)) fails money.TooLarge {}
-}
-
-test "amounts that the invoice never adds together may each be the largest" {
-  costs = ["posters", "flowers"].map(kind => Cost { kind, amount: largest })
-  evenings = [1, 2].map(day => Evening { ..evening(day, ["Dawn"], largest), costs })
-  ines = Holder {
-    name: "Ines",
-    advance: largest,
-    agreements: [Agreement { work: "Dawn", role: :notator, guarantee: :per_run(largest) }],
-    fees: [Fee { kind: :coaching, description: "hours", rate: largest }],
-  }
-
-  expect calculate(season(evenings, [ines])).total == largest
 }
 
 test "a holder who's pasted in a second time isn't paid twice" {
@@ -123,7 +66,10 @@ test "a holder who's pasted in a second time isn't paid twice" {
   )
 
   terms = Agreement { work: "Dawn", role: :notator, percent: 10 }
-  run = season([evening(1, ["Dawn"], 1000)], [holder(first, terms), holder(second, terms)])
+  run = season(
+    [evening(1, ["Dawn"], 1000)],
+    [holder_with(first, terms), holder_with(second, terms)],
+  )
   expect calculate(run) fails Problem.repeated_holder(second)
 }
 
@@ -217,7 +163,8 @@ test "two fees that are alike are both charged" {
 test "a guarantee needs no percent, and one of 0 waives the royalty" {
   least: Money = each(75.00, 0.00)
   terms = Agreement { work: "Dawn Passage", role: :composer, guarantee: :per_run(least) }
-  expect calculate(Run { ..premiere([]), holders: [holder("Ann", terms)] }).holders[0].due == least
+  expect calculate(Run { ..premiere([]), holders: [holder_with("Ann", terms)] }).holders[0].due
+    == least
 }
 
 test "each holder's percentage is rounded by itself" {

@@ -15,6 +15,10 @@ pub fn evening(day: Int, take program: Program, receipts: Money) -> Evening {
   Evening { date: march(day), program, receipts }
 }
 
+pub fn holder_with(name: Name, agreement: Agreement, advance: Money = 0) -> Holder {
+  Holder { name, advance, agreements: [agreement] }
+}
+
 // Dawn lasts 30 minutes, Ember 20, and Folk and Gale 10 each.
 pub fn season(take evenings: List<Evening>, take holders: List<Holder> = []) -> Run {
   Run {

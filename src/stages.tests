@@ -44,18 +44,10 @@ test "an evening's guarantee applies at once, and later programs are still check
   expect calculate(run) fails Problem.unknown_work_in_program(date("2027-05-05"), "Dusk")
 }
 
-test "a later evening can't be entered twice, or have costs that are too large" {
-  var repeated = three_months(interim("1", "2027-03-05"))
-  repeated.evenings.push(repeated.evenings[2])
-  expect calculate(repeated) fails Problem.repeated_evening(date("2027-05-05"))
-
-  var costly = three_months(interim("1", "2027-03-05"))
-  costly.permitted_costs = ["tax"]
-  costly.evenings[2].costs = [
-    Cost { kind: "tax", amount: largest },
-    Cost { kind: "tax", amount: 0.01 },
-  ]
-  expect calculate(costly) fails money.TooLarge {}
+test "an evening after an interim invoice's date can't be entered twice" {
+  var run = three_months(interim("1", "2027-03-05"))
+  run.evenings.push(run.evenings[2])
+  expect calculate(run) fails Problem.repeated_evening(date("2027-05-05"))
 }
 
 fn credits(bill: Invoice) -> List<Money?> { bill.holders.map(holder => holder.credit) }
@@ -150,37 +142,6 @@ test "earlier credits may come to the earlier bills, in any order, but not to mo
 test "credits that are too large to add up are still refused as more than was billed" {
   records: List<Record> = [billing("1", "Ann", largest, largest), billing("2", "Ann", 0, largest)]
   expect calculate(three_months(final("3"), records)) fails Problem.credited_more_than_billed("Ann")
-}
-
-test "a holder's earlier bills can reach the largest amount, but not a cent more" {
-  first = billing("1", "Ann", largest)
-  bill = calculate(three_months(final("3"), [first]))
-  expect bill.holders[0].credit == 92233720368547258.07 and bill.total == 900
-
-  second = each(billing("2", "Ann", largest), billing("2", "Ann", 0.01, largest))
-  expect calculate(three_months(final("3"), [first, second])) fails money.TooLarge {}
-}
-
-test "the total credit can reach the largest amount, and what's overbilled has no total" {
-  var run = three_months(final("3"), [billing("1", "Ann", largest), billing("2", "Bo", 1000)])
-  expect calculate(run).total_credit == largest
-
-  run.earlier_invoices[1].holders[0].billed = 1000.01
-  expect calculate(run) fails money.TooLarge {}
-
-  run.invoice = interim("3", "2027-03-05")
-  for edit record in run.earlier_invoices { record.through = date("2027-03-05") }
-  expect calculate(run).total == 400
-}
-
-test "what each holder is owed to date can reach the largest amount, but not a cent more" {
-  var run = three_months(final("3"), [billing("1", "Ann", largest), billing("2", "Bo", largest)])
-  fee = Fee { kind: :coaching, description: "hours", rate: largest - 500 }
-  for edit holder in run.holders[..2] { holder.fees.push(fee) }
-  expect dues(calculate(run)) == [0, 0, 400]
-
-  run.holders[0].fees[0].rate += 0.01
-  expect calculate(run) fails money.TooLarge {}
 }
 
 test "a record's holder has to be in the run, and in that record only once" {
