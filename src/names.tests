@@ -1,12 +1,73 @@
-// Tries every rule that compares names, on names that are typed in many ways. What counts as the
-// same name is worked out from the table's cases, and never from the text.
-import ./invoice
+// Tries every rule that compares names, on names that are typed in many ways. Examples come
+// first, and then generated names.
+import ./invoice { calculate }
 import ./problem { Problem }
 import ./run { Agreement, Cost, Entry, Evening, Holder, Name, Record, Run }
 import ./running_time { RunningTime }
-import ./samples { evening, final, march, season }
+import ./samples { dues, evening, final, holder_with, march, premiere, season, with_costs }
 
-// What a reader sees, each with the ways in which it may be typed.
+test "a holder who's pasted in a second time isn't paid twice" {
+  (first, second) = each(
+    ("Ruth Okafor", "Ruth\u{a0}Okafor"),
+    ("Ruth Okafor", "Ruth  Okafor"),
+    ("Ruth Okafor", "Ruth Okafor\u{200e}"),
+    ("Ann Lee", "Ann Lee\u{2800}"),
+    ("Ann Lee", "Ann Lee\u{7f}"),
+    ("Ann Lee", "Ann Lee\u{1f}"),
+    ("Ann Lee", "Ann Lee\u{fff9}"),
+    ("Ann Lee", "Ann\u{2800}Lee"),
+    ("I\u{15f}\u{131}k", "I\u{15e}IK"),
+  )
+
+  terms = Agreement { work: "Dawn", role: :notator, percent: 10 }
+  run = season(
+    [evening(1, ["Dawn"], 1000)],
+    [holder_with(first, terms), holder_with(second, terms)],
+  )
+  expect calculate(run) fails Problem.repeated_holder(second)
+}
+
+test "a holder who's entered again with a curly apostrophe isn't paid twice" {
+  run = premiere(["Pat O'Brien", "Pat O\u{2019}Brien"])
+  expect calculate(run) fails Problem.repeated_holder("Pat O\u{2019}Brien")
+}
+
+test "names that differ by a missing apostrophe or accent are each paid" {
+  bill = calculate(premiere(["Pat O'Brien", "Pat OBrien", "Ines", "In\u{e9}s"]))
+  expect dues(bill) == [100, 100, 100, 100]
+  expect bill.total == 400
+}
+
+test "a permitted cost comes off even if its space is a no-break one" {
+  costs: List<Cost> = [Cost { kind: "sales\u{a0}tax", amount: 100 }]
+  expect calculate(season([Evening { ..evening(1, ["Dawn"], 1000), costs }])).evenings[0].net == 900
+}
+
+test "or if it has a control character in it" {
+  run = Run { ..with_costs([("com\u{1f}mission", 200)]), permitted_costs: ["commission"] }
+  expect calculate(run).total == 80
+}
+
+test "a cost comes off even if it was permitted with a no-break hyphen" {
+  var run = Run { ..premiere(["Ann"]), permitted_costs: ["credit\u{2011}card fees"] }
+  run.evenings[0].costs = [Cost { kind: "credit-card fees", amount: 200 }]
+  bill = calculate(run)
+  expect bill.evenings[0].net == 800 and bill.holders[0].due == 80
+}
+
+test "an evening that's entered again with a dash for its hyphen isn't billed twice" {
+  var run = premiere(["Ann"])
+  night = run.evenings[0]
+  run.evenings = [Evening { ..night, label: "2-4 pm" }, Evening { ..night, label: "2\u{2013}4 pm" }]
+  expect calculate(run) fails Problem.repeated_evening(march(5))
+}
+
+test "a label that nobody can see is blank, so it can't tell two evenings apart" {
+  expect Name.of("\u{200e}") is none
+}
+
+// What a reader sees, each with the ways in which it may be typed. What counts as the same name is
+// worked out from these cases, and never from the text.
 table Glyph  | spellings: [Str] {
   gap        | [" ", "\u{a0}", " \t ", "\u{202f}\u{200b}\u{3000}", "\u{2800}", "\u{85}\u{1} "]
   e          | ["e", "E", "e\u{ad}", "\u{feff}E"]
@@ -46,7 +107,7 @@ fn words_seen(keys: [Keystroke]) -> List<Text> {
 }
 
 fn is_refused(run: Run, expected: Problem) -> Bool {
-  _ = invoice.calculate(run) catch Problem(problem) {
+  _ = calculate(run) catch Problem(problem) {
     expect problem == expected
     return true
   }
@@ -55,7 +116,7 @@ fn is_refused(run: Run, expected: Problem) -> Bool {
 }
 
 fn refusal(run: Run) -> Text {
-  _ = invoice.calculate(run) catch Problem(problem) { return "{problem}" }
+  _ = calculate(run) catch Problem(problem) { return "{problem}" }
   panic("the run was accepted")
 }
 
@@ -87,7 +148,7 @@ fn expect_same_in_records(first: Name, second: Name, are_same: Bool) {
 
   run.earlier_invoices[0].holders = [Entry { name: second, billed: 10 }]
   expect is_refused(run, :unknown_holder_in_record(first, second)) == not are_same
-  if are_same { expect invoice.calculate(run).total_credit == 10 }
+  if are_same { expect calculate(run).total_credit == 10 }
 
   if not are_same { run.holders.push(Holder { name: second }) }
   run.earlier_invoices[0].holders.insert(0, Entry { name: first })
@@ -112,7 +173,7 @@ fn expect_same(first: Name, second: Name, are_same: Bool) {
   }
 
   costs: List<Cost> = [Cost { kind: second, amount: 100 }]
-  bill = invoice.calculate(Run { ..season([Evening { ..night, costs }]), permitted_costs: [first] })
+  bill = calculate(Run { ..season([Evening { ..night, costs }]), permitted_costs: [first] })
   expect bill.evenings[0].net == if are_same { 900 } else { 1000 }
 
   both = Evening { ..night, costs: [Cost { kind: first, amount: 100 }] + costs }

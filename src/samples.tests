@@ -2,7 +2,7 @@
 import time
 import ./invoice { Invoice }
 import ./money { Money }
-import ./run { Agreement, Entry, Evening, Fee, Holder, Name, Program, Record, Run, Stage }
+import ./run { Agreement, Cost, Entry, Evening, Fee, Holder, Name, Program, Record, Run, Stage }
 import ./running_time { RunningTime }
 
 pub const largest: Money = 92233720368547758.07
@@ -46,6 +46,13 @@ pub fn premiere(composers: [Name], title: Name = "Dawn Passage") -> Run {
     evenings: [evening(5, [title], 1000)],
     holders: composers.map(name => Holder { name, agreements: [terms] }),
   }
+}
+
+// The premiere with these costs, of which only tax is permitted.
+pub fn with_costs(costs: [(Name, Money)]) -> Run {
+  var run = Run { ..premiere(["Ann"]), permitted_costs: ["tax"] }
+  run.evenings[0].costs = costs.map(((kind, amount)) => Cost { kind, amount })
+  run
 }
 
 pub fn date(text: Str) -> time.Date { time.Date.parse(text) else panic("not a date") }

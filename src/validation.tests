@@ -1,7 +1,8 @@
+import ./invoice { calculate }
 import ./money { Percent }
 import ./run { Evening, Guarantee, Name, Role }
 import ./running_time { RunningTime }
-import ./samples { evening, march, season }
+import ./samples { evening, interim, march, premiere, season, with_costs }
 
 fn labeled(label: Name?) -> Evening { Evening { ..evening(1, ["Dawn"], 100), label } }
 
@@ -30,6 +31,42 @@ test "a performance needs a label only if it shares its date, wherever it's ente
 
   run.evenings.insert(each(0..=3), evening(1, ["Folk"], 50))
   expect validate(run) fails Problem.unlabeled_performance(march(1))
+}
+
+fn two_performances(labels: [Name?]) -> Run {
+  run = premiere(["Ann"])
+  Run { ..run, evenings: labels.map(label => Evening { ..run.evenings[0], label }) }
+}
+
+test "an evening that's entered again without its label isn't billed twice" {
+  var run = two_performances(["matinee", none])
+  run.evenings.swap(0, each(0, 1))
+  run.invoice = each(none, interim("1", "2027-03-01"))
+  expect calculate(run) fails Problem.unlabeled_performance(march(5))
+}
+
+test "two performances with labels of their own are both billed" {
+  expect calculate(two_performances(["matinee", "evening"])).total == 200
+}
+
+test "a cost that's entered twice isn't deducted twice" {
+  var run = with_costs([("tax", 200.00), ("posters", 50), (" Tax", 200)])
+  run.invoice = each(none, interim("1", "2027-03-01"))
+  expect calculate(run) fails Problem.repeated_cost(march(5), " Tax", 200)
+}
+
+test "it's refused even if it isn't permitted" {
+  run = with_costs([("posters", 50), ("posters", 50)])
+  expect calculate(run) fails Problem.repeated_cost(march(5), "posters", 50)
+}
+
+test "costs of one kind all come off if their amounts or their evenings differ" {
+  expect calculate(with_costs([("tax", 200), ("tax", 100)])).total == 70
+
+  var run = with_costs([("tax", 200)])
+  run.evenings[0].label = "matinee"
+  run.evenings.push(Evening { ..run.evenings[0], date: march(each(5, 6)), label: "evening" })
+  expect calculate(run).total == 160
 }
 
 test "a holder can't be listed twice, however the name is typed" {
