@@ -45,12 +45,6 @@ test "an excerpt earns only under an agreement of its own" {
   expect calculate(run).holders[0].due == 150
 }
 
-test "an invoice whose total doesn't fit is refused" {
-  terms = Agreement { work: "Dawn", role: :notator, guarantee: :per_run(90_000_000_000_000_000) }
-  run = season([evening(1, ["Dawn"], 0)], [holder_with("Ines", terms), holder_with("Omar", terms)])
-  expect calculate(run) fails money.TooLarge {}
-}
-
 test "two fees that are alike are both charged" {
   fees = List.filled(2, Fee { kind: :coaching, description: "notes", rate: 50 })
   expect calculate(season([], [Holder { name: "Archive", fees }])).total == 100

@@ -11,7 +11,7 @@ fn with_tool(scene: fn()) {
   scenarios.run(main, autostart: false, files: [("spring.json", spring)], scene)
 }
 
-test "the example's shares are those that were worked out by hand" with scenarios {
+test "the spring example bills the amounts that were worked out by hand" with scenarios {
   with_tool(() => {
     outcome = run_command("--json spring.json")
     expect outcome.exit_code == 0 and outcome.stderr == ""
@@ -23,7 +23,7 @@ test "the example's shares are those that were worked out by hand" with scenario
   })
 }
 
-test "the example is printed for people to read" with scenarios {
+test "the spring example is printed for people to read" with scenarios {
   with_tool(() => {
     expect run_command("spring.json") == CommandResult { stdout: spring_invoice }
   })
@@ -32,7 +32,7 @@ test "the example is printed for people to read" with scenarios {
 const correction: Str = embed "../examples/correction.json"
 const correction_invoice: Str = embed "../examples/correction.txt"
 
-test "so is the example of a correction" with scenarios {
+test "the example of a correction is printed for people to read" with scenarios {
   with_tool(() => {
     expect run_command("", input: correction) == CommandResult { stdout: correction_invoice }
   })
@@ -134,7 +134,8 @@ test "the command gives the library's invoice for any run" (plan: Plan) with sce
   expect_same_as_library(model.to_run(plan))
 }
 
-test "it does so for a run that's billed in stages too" (history: History) with scenarios {
+test "the command gives the library's invoice for any staged run" (history: History)
+    with scenarios {
   expect_same_as_library(model.to_runs(history).last() else panic("there are five"))
 }
 
@@ -333,7 +334,7 @@ test "what's held over is in the JSON, even if it's zero" with scenarios {
   })
 }
 
-test "it's there only if the run has both an invoice and a minimum" with scenarios {
+test "the JSON has held_over only if the run has both an invoice and a minimum" with scenarios {
   input = each(
     json.encode(with_minimum(1000, none)),
     json.encode(three_months(interim("1", "2027-03-31"))),
@@ -385,7 +386,7 @@ test "a running time that's refused names its work" with scenarios {
   )
 }
 
-test "it gives any title whole, however long it is and whatever JSON escapes in it" (name: Name)
+test "a refused running time's title is given whole, even if it's long or escaped" (name: Name)
     with scenarios {
   title = "No. 5, \"{name.repeat(each(1, 101))}\""
   with_tool(() => {

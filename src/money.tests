@@ -8,7 +8,7 @@ test "a percentage is rounded to the nearest cent, and half a cent goes up" {
   expect percent_of(largest, 100) == largest
 }
 
-test "a rate times a quantity is rounded the same way" {
+test "a rate times a quantity is rounded to the nearest cent, and half a cent goes up" {
   expect times(85.00, 2.5) == 212.50
   expect times(0.01, 0.49) == 0.00
   expect times(0.01, 0.5) == 0.01

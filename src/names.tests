@@ -43,7 +43,7 @@ test "a permitted cost comes off even if its space is a no-break one" {
   expect calculate(season([Evening { ..evening(1, ["Dawn"], 1000), costs }])).evenings[0].net == 900
 }
 
-test "or if it has a control character in it" {
+test "a permitted cost comes off even if its kind has a control character in it" {
   run = Run { ..with_costs([("com\u{1f}mission", 200)]), permitted_costs: ["commission"] }
   expect calculate(run).total == 80
 }
@@ -206,11 +206,11 @@ test "each glyph is told apart from the others" {
   }
 }
 
-test "no glyph is dropped" {
+test "no glyph is dropped when names are compared" {
   for spelling in each(Glyph.all).spellings { expect_same("a{spelling}z", "az", false) }
 }
 
-test "other marks, and letters of other alphabets, stay different however alike they look" {
+test "unlisted marks, and letters of other alphabets, stay different however alike they look" {
   (plain, look_alike) = each(
     ("'", "`"),
     ("'", "\u{b4}"),

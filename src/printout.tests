@@ -36,7 +36,7 @@ test "the printed lines add up to each holder's share, and the shares to the tot
   expect_lines_add_up(invoice.calculate(model.to_run(plan)))
 }
 
-test "they add up at every stage too" (history: History) {
+test "a staged invoice's printed lines add up to what's due" (history: History) {
   for run in model.to_runs(history) { expect_lines_add_up(invoice.calculate(run)) }
 }
 

@@ -91,7 +91,7 @@ test "another company's record doesn't come off the bill" {
   expect calculate(run) fails Problem.other_company_in_record("2", "Harbor Ballet")
 }
 
-test "nor does a record in another currency" {
+test "a record in another currency doesn't come off the bill" {
   run = lake_dance(each(none, "Lake Dance"), "USD")
   expect calculate(run) fails Problem.other_currency_in_record("2", "USD")
 }

@@ -4,13 +4,13 @@ test "minutes and seconds are read" {
   expect RunningTime.read("0:01") == RunningTime { seconds: 1 }
 }
 
-test "anything else is refused" {
+test "a running time that's malformed, zero or too long is refused" {
   text = each("", "28", "28:3", "28:60", "28:", ":30", "-1:30", "0:00", "28.5")
   expect RunningTime.read(text) is none
   expect RunningTime.read("153722867280912931:00") is none
 }
 
-test "hours may come first" {
+test "a running time may begin with hours" {
   expect RunningTime.read("1:05:00") == RunningTime { seconds: 3900 }
   expect RunningTime.read("01:59:59") == RunningTime { seconds: 7199 }
   expect RunningTime.read(each(":30:00", "1::00", "1:30:", "-1:30:00", "1:00:60", "1:00:0")) is none

@@ -50,6 +50,12 @@ test "each total can reach the largest amount, but not a cent more" {
   expect calculate(run_at_limit(total, 0.01)) fails money.TooLarge {}
 }
 
+test "an invoice whose total doesn't fit is refused" {
+  terms = Agreement { work: "Dawn", role: :notator, guarantee: :per_run(90_000_000_000_000_000) }
+  run = season([evening(1, ["Dawn"], 0)], [holder_with("Ines", terms), holder_with("Omar", terms)])
+  expect calculate(run) fails money.TooLarge {}
+}
+
 test "amounts that the invoice never adds together may each be the largest" {
   costs = ["posters", "flowers"].map(kind => Cost { kind, amount: largest })
   evenings = [1, 2].map(day => Evening { ..evening(day, ["Dawn"], largest), costs })

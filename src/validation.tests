@@ -55,7 +55,7 @@ test "a cost that's entered twice isn't deducted twice" {
   expect calculate(run) fails Problem.repeated_cost(march(5), " Tax", 200)
 }
 
-test "it's refused even if it isn't permitted" {
+test "a cost that's entered twice is refused even if it isn't permitted" {
   run = with_costs([("posters", 50), ("posters", 50)])
   expect calculate(run) fails Problem.repeated_cost(march(5), "posters", 50)
 }
