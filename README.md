@@ -248,7 +248,7 @@ The library and the command share one calculation, `invoice.calculate`. For ever
   holder is due and credited. It also has the run's company and currency, and its number of records.
 - Nobody is credited more than was billed for them, or both billed and credited.
 
-Comparing one invoice with another (src/stages.stet):
+Comparing one invoice with another (src/cross_invoice_proofs.stet):
 
 - After a final invoice, each holder's bills less their credits are exactly what a single invoice for
   the run gives them, whatever the earlier invoices were.

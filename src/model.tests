@@ -33,7 +33,7 @@ type Spelling = Int where 0 <= it <= 2
 
 data TypedKind { kind: Kind, spelling: Spelling }
 data Expense { typed: TypedKind, cents: Cents }
-data Bill { person: Person, rate: Cents, hundredths: u16 }
+data PlannedFee { person: Person, rate: Cents, hundredths: u16 }
 
 // An evening with two costs of the same kind and amount is refused, so it has no invoice to model.
 data Night {
@@ -53,7 +53,7 @@ pub data Plan {
   permitted: List<TypedKind>,
   nights: List<Night>,
   terms: Map<(Person, Work, Role), Terms>,
-  bills: List<Bill>,
+  fees: List<PlannedFee>,
 }
 
 fn Night.program(self) -> List<Work> { [@opener] + @rest }
@@ -116,12 +116,12 @@ fn to_holder(plan: Plan, person: Person) -> Holder {
     })
   }
 
-  for bill in plan.bills.filter(bill => bill.person == person) {
+  for fee in plan.fees.filter(fee => fee.person == person) {
     holder.fees.push(Fee {
       kind: :coaching,
       description: "hours",
-      rate: Amount.units(bill.rate),
-      quantity: Quantity.units(bill.hundredths),
+      rate: Amount.units(fee.rate),
+      quantity: Quantity.units(fee.hundredths),
     })
   }
 
@@ -164,15 +164,15 @@ fn model_royalty(plan: Plan, work: Work, terms: Terms, is_final: Bool) -> Int {
   if terms.is_per_run and was_performed and is_final { max(earned, least) } else { earned }
 }
 
-fn model_due(plan: Plan, person: Person, is_final: Bool = true) -> Int {
+fn model_owed(plan: Plan, person: Person, is_final: Bool = true) -> Int {
   var royalties = 0
   for (owner, work, _), terms in plan.terms {
     if owner == person { royalties += model_royalty(plan, work, terms, is_final) }
   }
 
-  bills = plan.bills.filter(bill => bill.person == person)
-  fees = bills.sum(bill => (bill.rate * bill.hundredths + 50) / 100)
-  max(royalties - plan.advances[Int(person)], 0) + fees
+  fees = plan.fees.filter(fee => fee.person == person)
+  charged = fees.sum(fee => (fee.rate * fee.hundredths + 50) / 100)
+  max(royalties - plan.advances[Int(person)], 0) + charged
 }
 
 test "an invoice matches the model" (plan: Plan) {
@@ -180,7 +180,7 @@ test "an invoice matches the model" (plan: Plan) {
   expect actual.evenings.map(evening => evening.shares.map(share => share.amount.units))
     == plan.nights.map(night => model_shares(plan, night))
 
-  due = Person.all.map(person => model_due(plan, person))
+  due = Person.all.map(person => model_owed(plan, person))
   expect actual.holders.map(holder => holder.due.units) == due
   expect actual.total.units == due.sum()
 }
@@ -271,14 +271,14 @@ fn to_billings(history: History) -> List<Billing> {
 
 pub fn to_runs(history: History) -> List<Run> { to_billings(history).map(billing => billing.run) }
 
-fn model_owed(billing: Billing, person: Person) -> Int {
-  last_day = billing.last_day else return model_due(billing.plan, person)
+fn model_owed_to_date(billing: Billing, person: Person) -> Int {
+  last_day = billing.last_day else return model_owed(billing.plan, person)
   var so_far = Plan { ..billing.plan, nights: [] }
   for at, night in billing.plan.nights {
     if day_of_night(at) <= last_day { so_far.nights.push(night) }
   }
 
-  model_due(so_far, person, is_final: false)
+  model_owed(so_far, person, is_final: false)
 }
 
 test "each invoice of a run that's billed in stages matches the model" (history: History) {
@@ -287,7 +287,7 @@ test "each invoice of a run that's billed in stages matches the model" (history:
     actual = invoice.calculate(billing.run)
     var total = 0, total_credit = 0, total_held = 0
     for at, person in Person.all {
-      owed = model_owed(billing, person)
+      owed = model_owed_to_date(billing, person)
       unpaid = max(owed - paid[at], 0)
       is_small = billing.minimum is some(minimum) and unpaid < minimum
       held = if is_small and billing.last_day is not none { unpaid } else { 0 }
