@@ -17,16 +17,19 @@ fn is_ignored(c: Char) -> Bool {
   }
 }
 
-// Two names have the same key if they differ only in case, spacing, invisible characters or how an
-// accent, an apostrophe, a double quote or a hyphen was typed.
+// Two names have the same key if they differ only in case, invisible characters, spaces at either
+// end, the width of a gap, or how an accent, an apostrophe, a double quote or a hyphen was typed.
+// A missing space does make a difference, so "J.S. Bach" isn't "J. S. Bach".
 pub fn key(name: Str) -> Text {
+  // The first pass has to come before accents are put in their standard order, since an invisible
+  // character between two accents would keep them as they were typed.
   var visible = ""
   visible.reserve(name.size)
   for c in name.chars {
     if not is_ignored(c) { visible.push_char(c) }
   }
 
-  // Case is folded first, since that turns ŉ into an apostrophe and an n.
+  // The second has to come after case is folded, since that turns ŉ into an apostrophe and an n.
   var folded = ""
   folded.reserve(name.size)
   for c in unicode.nfd(unicode.name_key(visible)).chars {

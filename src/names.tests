@@ -230,6 +230,10 @@ test "the apostrophe that's part of the letter U+0149 counts like any other" {
   for mark in Glyph.apostrophe.spellings { expect_same("\u{149} Dans", "{mark}n Dans", true) }
 }
 
+test "two accents may be typed in either order, even with an invisible character between them" {
+  expect_same("Vie\u{323}\u{302}t", "Vie\u{302}\u{200d}\u{323}t", true)
+}
+
 test "a name is blank if there's nothing in it to see" (keys: List<Keystroke>) {
   expect (Name.of(typed(keys)) is none) == words_seen(keys).is_empty()
 }
