@@ -3,6 +3,8 @@ import ./invoice { calculate }
 import ./ledger
 import ./money { Money }
 import ./names
+import ./records
+import ./repeats
 import ./run { Holder, Name, Record, Run, Stage }
 import ./validation
 
@@ -71,19 +73,14 @@ pub proof fn own_record_is_accepted(run: Run, next: Run, record: Record, stage: 
   require identical(next, Run { ..run, invoice: stage, earlier_invoices: next.earlier_invoices })
   require is_permutation(next.earlier_invoices, run.earlier_invoices + [record])
   require next.earlier_invoices.all(each => names.key(each.number) != names.key(stage.number))
-  require validation.may_follow(stage, record)
+  require records.may_follow(stage, record)
   claim if calculate(next) fails _ { calculate(next) fails money.TooLarge {} }
 
   // The new record is valid, and the earlier ones stay so with one more beside them.
-  prove validation.has_valid_entries(record, next)
-  prove every each in run.earlier_invoices + [record] {
-    validation.has_valid_entries(each, next)
-      and validation.may_follow(stage, each)
-      and validation.fits_run(each, next)
-  }
-
-  prove validation.are_distinct(next.earlier_invoices, each => names.key(each.number))
-  prove validation.has_valid_records(next)
+  prove records.has_valid_entries(record, next)
+  prove every each in run.earlier_invoices + [record] { records.is_valid(each, stage, next) }
+  prove repeats.are_distinct(next.earlier_invoices, each => names.key(each.number))
+  prove records.are_valid(next)
   prove validation.is_valid(next)
 
   // It credits nobody more than was billed.
@@ -119,7 +116,7 @@ pub proof fn holders_are_held_over_separately(run: Run, without: Run, minimum: M
 proof fn own_entry(holders: [Holder], record: Record, at: Int) {
   require 0 <= at < holders.size and record.holders.size == holders.size
   require every i in 0..holders.size { record.holders[i].name == holders[i].name }
-  require validation.are_distinct(holders, holder => names.key(holder.name))
+  require repeats.are_distinct(holders, holder => names.key(holder.name))
   claim ledger.cents_billed(holders[at], [record]) == record.holders[at].billed.units
   claim ledger.cents_credited(holders[at], [record]) == record.holders[at].credited.units
 

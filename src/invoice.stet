@@ -4,6 +4,8 @@ import time
 import ./box_office { Settlement }
 import ./ledger
 import ./money { Money }
+import ./records
+import ./repeats
 import ./run { Entry, Evening, Holder, Name, Record, Run, Stage }
 import ./statement { Statement }
 import ./validation
@@ -97,6 +99,7 @@ pub spec fn is_recorded(bill: Invoice, stage: Stage) -> Bool {
 // Fails with a problem.Problem if the run has a mistake in it, or with money.TooLarge.
 pub fn calculate(run: Run) -> Invoice {
   spec has_no_mistakes = validation.is_valid(run)
+    and records.are_valid(run)
     and run.evenings.all(evening => box_office.has_known_works(evening, run))
     and ledger.has_no_excess_credits(run)
   claim if has_no_mistakes { succeeds or fails money.TooLarge {} } else { fails }
@@ -218,10 +221,11 @@ pub fn calculate(run: Run) -> Invoice {
 
   // However kinds are matched, no holder loses by an exact copy of a cost.
   claim if succeeds {
-    every evening in run.evenings { validation.are_distinct(evening.costs, cost => cost) }
+    every evening in run.evenings { repeats.are_distinct(evening.costs, cost => cost) }
   }
 
   validation.validate(run)
+  records.validate(run)
   evenings = settle_evenings(run)
 
   prove every settlement in evenings {
