@@ -1,9 +1,44 @@
-// Refuses the mistakes in a run that would otherwise give a plausible but wrong invoice.
+// Refuses the mistakes in a run's works, evenings and holders that would otherwise give a plausible
+// but wrong invoice.
 import ./money
 import ./names
 import ./problem { Problem }
 import ./repeats { are_distinct, find_repeat }
 import ./run { Agreement, Evening, Holder, Run }
+
+// A run that's valid here can still be refused: by records.stet for one of its earlier invoices, by
+// box_office.stet for an unlisted title on a program, or by ledger.stet for more credits than
+// bills.
+pub spec fn is_valid(run: Run) -> Bool {
+  has_distinct_titles(run)
+    and has_valid_labels(run.evenings)
+    and has_distinct_holders(run)
+    and every evening in run.evenings { has_distinct_costs(evening) }
+    and every holder in run.holders { has_valid_agreements(holder, run) }
+    and every title in run.works.keys() { millionths_promised(title, run) <= 1_000_000 }
+}
+
+pub spec fn has_distinct_titles(run: Run) -> Bool {
+  are_distinct(run.works.keys(), title => names.key(title))
+}
+
+// Whether every performance that shares its date has a label of its own.
+pub spec fn has_valid_labels(evenings: [Evening]) -> Bool {
+  are_distinct(evenings, evening => (evening.date, names.key(evening.label else "")))
+    and every i in 0..evenings.size {
+      every j in 0..evenings.size {
+        if i != j and evenings[i].date == evenings[j].date { evenings[i].label is not none }
+      }
+    }
+}
+
+pub spec fn has_distinct_holders(run: Run) -> Bool {
+  are_distinct(run.holders, holder => names.key(holder.name))
+}
+
+pub spec fn has_distinct_costs(evening: Evening) -> Bool {
+  are_distinct(evening.costs, cost => (names.key(cost.kind), cost.amount.units))
+}
 
 pub spec fn has_valid_agreements(holder: Holder, run: Run) -> Bool {
   are_distinct(holder.agreements, agreement => (agreement.work, agreement.role))
@@ -20,38 +55,17 @@ pub spec fn millionths_promised(work: Text, run: Run) -> Int {
   })
 }
 
-pub spec fn has_no_repeats(run: Run) -> Bool {
-  are_distinct(run.works.keys(), title => names.key(title))
-    and are_distinct(run.evenings, evening => (evening.date, names.key(evening.label else "")))
-    and are_distinct(run.holders, holder => names.key(holder.name))
-}
-
-// Whether every performance that shares its date has a label.
-pub spec fn has_needed_labels(evenings: [Evening]) -> Bool {
-  every i in 0..evenings.size {
-    every j in 0..evenings.size {
-      if i != j and evenings[i].date == evenings[j].date { evenings[i].label is not none }
-    }
-  }
-}
-
-pub spec fn has_distinct_costs(evening: Evening) -> Bool {
-  are_distinct(evening.costs, cost => (names.key(cost.kind), cost.amount.units))
-}
-
-pub spec fn is_valid(run: Run) -> Bool {
-  has_no_repeats(run)
-    and has_needed_labels(run.evenings)
-    and every evening in run.evenings { has_distinct_costs(evening) }
-    and every holder in run.holders { has_valid_agreements(holder, run) }
-    and every title in run.works.keys() { millionths_promised(title, run) <= 1_000_000 }
-}
-
 pub fn validate(run: Run) {
   claim succeeds == is_valid(run)
 
-  refuse_repeats(run)
-  validate_labels(run)
+  validate_titles(run)
+
+  // A repeated holder is named after a repeated evening, but before a missing label.
+  label_mistake = find_label_mistake(run.evenings)
+  if label_mistake is some(mistake) and mistake is :repeated_evening(_) { fail mistake }
+  validate_holder_names(run)
+  if label_mistake is some(mistake) { fail mistake }
+
   for evening in run.evenings { validate_costs(evening) }
   for holder in run.holders { validate_agreements(holder, run) }
   if run.works.keys().first_where(title => is_overpromised(title, run)) is some(title) {
@@ -59,34 +73,40 @@ pub fn validate(run: Run) {
   }
 }
 
-fn refuse_repeats(run: Run) {
-  claim succeeds == has_no_repeats(run)
+// With both "Dawn" and "dawn" listed, a program could name one and an agreement the other.
+fn validate_titles(run: Run) {
+  claim succeeds == has_distinct_titles(run)
 
-  // With both "Dawn" and "dawn" listed, a program could name one and an agreement the other.
   titles = run.works.keys()
   if find_repeat(titles.map(title => names.key(title))) is some(at) {
     fail Problem.repeated_work(titles[at])
   }
-
-  performances = run.evenings.map(evening => (evening.date, names.key(evening.label else "")))
-  if find_repeat(performances) is some(at) { fail Problem.repeated_evening(run.evenings[at].date) }
-
-  // A holder who's listed twice could have one advance deducted twice.
-  if find_repeat(run.holders.map(holder => names.key(holder.name))) is some(at) {
-    fail Problem.repeated_holder(run.holders[at].name)
-  }
 }
 
-fn validate_labels(run: Run) {
-  // Two performances that both lack a label have already been refused, as a repeat.
-  proved require has_no_repeats(run)
-  claim succeeds == has_needed_labels(run.evenings)
+fn find_label_mistake(evenings: [Evening]) -> Problem? {
+  claim (result is none) == has_valid_labels(evenings)
 
-  labeled_dates = Set.of(run.evenings.filter_map(evening => evening.label.map(_ => evening.date)))
-  for evening in run.evenings {
+  performances = evenings.map(evening => (evening.date, names.key(evening.label else "")))
+  if find_repeat(performances) is some(at) { return Problem.repeated_evening(evenings[at].date) }
+
+  // Two unlabeled performances on a date are a repeat, so one can now share only with a labeled
+  // one.
+  labeled_dates = Set.of(evenings.filter_map(evening => evening.label.map(_ => evening.date)))
+  for evening in evenings {
     if evening.label is none and labeled_dates.has(evening.date) {
-      fail Problem.unlabeled_performance(evening.date)
+      return Problem.unlabeled_performance(evening.date)
     }
+  }
+
+  none
+}
+
+// A holder who's listed twice could have one advance deducted twice.
+fn validate_holder_names(run: Run) {
+  claim succeeds == has_distinct_holders(run)
+
+  if find_repeat(run.holders.map(holder => names.key(holder.name))) is some(at) {
+    fail Problem.repeated_holder(run.holders[at].name)
   }
 }
 
