@@ -57,13 +57,50 @@ pub spec fn is_settled(settlement: Settlement, evening: Evening, run: Run) -> Bo
     and is_divided_by_time(settlement.net, settlement.shares)
 }
 
+pub spec fn are_settled(settlements: [Settlement], evenings: [Evening], run: Run) -> Bool {
+  settlements.size == evenings.size
+    and every i in 0..evenings.size { is_settled(settlements[i], evenings[i], run) }
+}
+
+// The evenings that the invoice is for.
+pub spec fn covered(run: Run) -> [Evening] {
+  stage = run.invoice else return run.evenings
+  last = stage.through else return run.evenings
+  run.evenings.filter(evening => evening.date <= last)
+}
+
 pub spec fn has_known_works(evening: Evening, run: Run) -> Bool {
   every title in evening.program { run.works.has(title) }
+}
+
+pub spec fn has_known_programs(run: Run) -> Bool {
+  run.evenings.all(evening => has_known_works(evening, run))
+}
+
+pub spec fn costs_fit(run: Run) -> Bool {
+  every evening in run.evenings { money.fits(permitted_cents(evening, run)) }
 }
 
 // This holds of whatever `settle` returns, since its shares add up to the net receipts.
 pub spec fn shares_fit(settlement: Settlement) -> Bool {
   money.fits(settlement.shares.sum(share => share.amount.units))
+}
+
+// Settles the evenings that the run's invoice is for.
+pub fn settle_evenings(run: Run) -> List<Settlement> {
+  claim succeeds == (has_known_programs(run) and costs_fit(run))
+  claim if has_known_programs(run) { succeeds or fails money.TooLarge {} }
+  claim if fails money.TooLarge {} { not costs_fit(run) }
+  claim if succeeds { are_settled(result, covered(run), run) }
+
+  // Later evenings are settled too, since that's what finds their mistakes.
+  var settlements = run.evenings.map(evening => settle(evening, run))
+  if run.through() is some(last) {
+    proof stay_settled(settlements, run.evenings, run, last)
+    settlements.retain(settlement => settlement.date <= last)
+  }
+
+  settlements
 }
 
 pub fn settle(evening: Evening, run: Run) -> Settlement {
@@ -139,4 +176,31 @@ fn unlisted(title: Name, evening: Evening, run: Run) -> Problem {
     some(listed) => :mistyped_work_in_program(evening.date, title, listed)
     none => :unknown_work_in_program(evening.date, title)
   }
+}
+
+// Leaving the later dates out of both lists keeps them in step.
+proof fn stay_settled(settlements: [Settlement], evenings: [Evening], run: Run, last: time.Date) {
+  require are_settled(settlements, evenings, run)
+  claim are_settled(
+    settlements.filter(settlement => settlement.date <= last),
+    evenings.filter(evening => evening.date <= last),
+    run,
+  )
+
+  if evenings.size > 0 {
+    stay_settled(settlements[..evenings.size - 1], evenings[..evenings.size - 1], run, last)
+  }
+}
+
+// Which invoices came earlier, and this one's number, make no difference to the box office.
+pub proof fn same_settlements(run: Run, other: Run) {
+  require identical(other, Run {
+    ..run,
+    invoice: other.invoice,
+    earlier_invoices: other.earlier_invoices,
+  })
+
+  require other.through() == run.through()
+  require settle_evenings(run) succeeds and settle_evenings(other) succeeds
+  claim settle_evenings(run) == settle_evenings(other)
 }

@@ -1,4 +1,5 @@
 // The rules that compare one invoice of a run with another. These are proved, and never run.
+import ./box_office
 import ./invoice { calculate }
 import ./ledger
 import ./money { Money }
@@ -21,7 +22,7 @@ pub proof fn stages_add_up(run: Run, single: Run, record: Record) {
       == calculate(single).holders[i].due.units
   }
 
-  invoice.same_box_office(run, single)
+  box_office.same_settlements(run, single)
   prove every i in 0..run.holders.size {
     ledger.cents_billed(run.holders[i], [record]) == record.holders[i].billed.units
       and ledger.cents_credited(run.holders[i], [record]) == record.holders[i].credited.units
@@ -45,7 +46,7 @@ pub proof fn nothing_is_billed_twice(run: Run, again: Run, record: Record) {
   claim every holder in calculate(again).holders { holder.due == 0 and holder.credit == 0 }
   claim calculate(again).total == 0 and calculate(again).total_credit == 0
 
-  invoice.same_box_office(run, again)
+  box_office.same_settlements(run, again)
   prove every i in 0..run.holders.size {
     ledger.cents_before(run.holders[i], again)
       == ledger.cents_before(run.holders[i], run)

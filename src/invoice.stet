@@ -1,6 +1,5 @@
 // Turns a run into an invoice. The library and the command both call `calculate`.
 import json { Json }
-import time
 import ./box_office { Settlement }
 import ./ledger
 import ./money { Money }
@@ -20,17 +19,6 @@ pub data Invoice is Json {
   total_credit: Money? = none,
   total_held_over: Money? = none,  // This needs a `minimum_bill` too.
   record: Record? = none,          // For the `earlier_invoices` of the next one.
-}
-
-// The evenings that the invoice is for.
-pub spec fn covered(run: Run) -> [Evening] {
-  stage = run.invoice else return run.evenings
-  last = stage.through else return run.evenings
-  run.evenings.filter(evening => evening.date <= last)
-}
-
-pub spec fn costs_fit(run: Run) -> Bool {
-  every evening in run.evenings { money.fits(box_office.permitted_cents(evening, run)) }
 }
 
 // What a holder is owed to date, less what was billed before. It's negative if too much was.
@@ -100,17 +88,19 @@ pub spec fn is_recorded(bill: Invoice, stage: Stage) -> Bool {
 pub fn calculate(run: Run) -> Invoice {
   spec has_no_mistakes = validation.is_valid(run)
     and records.are_valid(run)
-    and run.evenings.all(evening => box_office.has_known_works(evening, run))
+    and box_office.has_known_programs(run)
     and ledger.has_no_excess_credits(run)
   claim if has_no_mistakes { succeeds or fails money.TooLarge {} } else { fails }
 
   // "Too large" is kept for amounts that really don't fit.
   claim if has_no_mistakes {
     succeeds
-      == (costs_fit(run) and ledger.bills_fit(run) and payments_fit(run, settle_evenings(run)))
+      == (box_office.costs_fit(run)
+        and ledger.bills_fit(run)
+        and payments_fit(run, box_office.settle_evenings(run)))
   }
 
-  claim if fails money.TooLarge {} { has_no_mistakes or not costs_fit(run) }
+  claim if fails money.TooLarge {} { has_no_mistakes or not box_office.costs_fit(run) }
 
   claim if succeeds {
     result.company == run.company and result.currency == run.currency
@@ -123,9 +113,10 @@ pub fn calculate(run: Run) -> Invoice {
   }
 
   claim if succeeds {
-    result.evenings.size == covered(run).size and every i in 0..covered(run).size {
-      box_office.is_settled(result.evenings[i], covered(run)[i], run)
-    }
+    result.evenings.size == box_office.covered(run).size
+      and every i in 0..box_office.covered(run).size {
+        box_office.is_settled(result.evenings[i], box_office.covered(run)[i], run)
+      }
   }
 
   claim if succeeds {
@@ -147,7 +138,7 @@ pub fn calculate(run: Run) -> Invoice {
   }
 
   claim if succeeds {
-    result.evenings == settle_evenings(run) and every i in 0..run.holders.size {
+    result.evenings == box_office.settle_evenings(run) and every i in 0..run.holders.size {
       result.holders[i].due.units == cents_due(run.holders[i], run, result.evenings)
         and (result.holders[i].credit else 0).units
           == cents_credit(run.holders[i], run, result.evenings)
@@ -226,7 +217,7 @@ pub fn calculate(run: Run) -> Invoice {
 
   validation.validate(run)
   records.validate(run)
-  evenings = settle_evenings(run)
+  evenings = box_office.settle_evenings(run)
 
   prove every settlement in evenings {
     every share in settlement.shares {
@@ -291,56 +282,4 @@ fn draw_up_statements(run: Run, evenings: [Settlement], billed_before: [Money]) 
 
 fn entry_for(holder: Statement) -> Entry {
   Entry { name: holder.holder, billed: holder.due, credited: holder.credit else 0 }
-}
-
-fn settle_evenings(run: Run) -> List<Settlement> {
-  spec has_known_works = run.evenings.all(evening => box_office.has_known_works(evening, run))
-  claim succeeds == (has_known_works and costs_fit(run))
-  claim if has_known_works { succeeds or fails money.TooLarge {} }
-  claim if fails money.TooLarge {} { not costs_fit(run) }
-  claim if succeeds {
-    result.size == covered(run).size
-      and every i in 0..covered(run).size { box_office.is_settled(result[i], covered(run)[i], run) }
-  }
-
-  // Later evenings are settled too, since that's what finds their mistakes.
-  var settlements = run.evenings.map(evening => box_office.settle(evening, run))
-  if run.through() is some(last) {
-    proof stay_settled(settlements, run.evenings, run, last)
-    settlements.retain(settlement => settlement.date <= last)
-  }
-
-  settlements
-}
-
-// Which invoices came earlier, and this one's number, make no difference to the box office.
-pub proof fn same_box_office(run: Run, other: Run) {
-  require identical(other, Run {
-    ..run,
-    invoice: other.invoice,
-    earlier_invoices: other.earlier_invoices,
-  })
-
-  require other.through() == run.through()
-  require settle_evenings(run) succeeds and settle_evenings(other) succeeds
-  claim settle_evenings(run) == settle_evenings(other)
-}
-
-spec fn are_settled(settlements: [Settlement], evenings: [Evening], run: Run) -> Bool {
-  settlements.size == evenings.size
-    and every i in 0..evenings.size { box_office.is_settled(settlements[i], evenings[i], run) }
-}
-
-// Leaving the later dates out of both lists keeps them in step.
-proof fn stay_settled(settlements: [Settlement], evenings: [Evening], run: Run, last: time.Date) {
-  require are_settled(settlements, evenings, run)
-  claim are_settled(
-    settlements.filter(settlement => settlement.date <= last),
-    evenings.filter(evening => evening.date <= last),
-    run,
-  )
-
-  if evenings.size > 0 {
-    stay_settled(settlements[..evenings.size - 1], evenings[..evenings.size - 1], run, last)
-  }
 }
