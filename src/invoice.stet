@@ -6,7 +6,7 @@ import ./money { Money }
 import ./records
 import ./repeats
 import ./run { Entry, Evening, Holder, Name, Record, Run, Stage }
-import ./statement { Statement }
+import ./statement { Statement, cents_credit, cents_due, cents_held_over, earnings_fit }
 import ./validation
 
 pub data Invoice is Json {
@@ -21,53 +21,12 @@ pub data Invoice is Json {
   record: Record? = none,          // For the `earlier_invoices` of the next one.
 }
 
-// What a holder is owed to date, less what was billed before. It's negative if too much was.
-pub spec fn cents_outstanding(holder: Holder, run: Run, evenings: [Settlement]) -> Int {
-  statement.cents_owed(holder, evenings, run.is_final()) - ledger.cents_before(holder, run)
-}
-
-pub spec fn cents_held_over(holder: Holder, run: Run, evenings: [Settlement]) -> Int {
-  minimum = run.minimum_bill else return 0
-  outstanding = cents_outstanding(holder, run, evenings)
-  if not run.is_final() and 0 < outstanding < minimum.units { outstanding } else { 0 }
-}
-
-pub spec fn cents_due(holder: Holder, run: Run, evenings: [Settlement]) -> Int {
-  max(cents_outstanding(holder, run, evenings), 0) - cents_held_over(holder, run, evenings)
-}
-
-pub spec fn cents_credit(holder: Holder, run: Run, evenings: [Settlement]) -> Int {
-  if run.is_final() { max(-cents_outstanding(holder, run, evenings), 0) } else { 0 }
-}
-
-// Whether a holder's royalties fit, and what they're owed to date does too.
-pub spec fn share_fits(holder: Holder, run: Run, evenings: [Settlement]) -> Bool {
-  money.fits(statement.cents_earned(holder, evenings, run.is_final()))
-    and money.fits(statement.cents_owed(holder, evenings, run.is_final()))
-}
-
-// Whether each holder's share fits, and the invoice's three totals do too.
+// Whether each holder's earnings fit, and the invoice's three totals do too.
 pub spec fn payments_fit(run: Run, evenings: [Settlement]) -> Bool {
-  every holder in run.holders { share_fits(holder, run, evenings) }
+  every holder in run.holders { earnings_fit(holder, run, evenings) }
     and money.fits(run.holders.sum(holder => cents_due(holder, run, evenings)))
     and money.fits(run.holders.sum(holder => cents_credit(holder, run, evenings)))
     and money.fits(run.holders.sum(holder => cents_held_over(holder, run, evenings)))
-}
-
-pub spec fn is_holders_part(
-  part: Statement,
-  holder: Holder,
-  run: Run,
-  evenings: [Settlement],
-) -> Bool {
-  statement.is_statement(part, holder, evenings, run.is_final())
-    and (part.held_over is none) == (run.invoice is none or run.minimum_bill is none)
-    and if run.invoice is none {
-      statement.is_single(part)
-    } else {
-      statement.is_balanced(part, ledger.cents_before(holder, run), run.is_final())
-        and part.owed_to_date?.units == statement.cents_owed(holder, evenings, run.is_final())
-    }
 }
 
 // Whether the invoice's record and its total credit are those of its statements.
@@ -121,7 +80,7 @@ pub fn calculate(run: Run) -> Invoice {
 
   claim if succeeds {
     result.holders.size == run.holders.size and every i in 0..run.holders.size {
-      is_holders_part(result.holders[i], run.holders[i], run, result.evenings)
+      statement.is_statement(result.holders[i], run.holders[i], run, result.evenings)
     }
   }
 
@@ -261,23 +220,17 @@ fn draw_up_statements(run: Run, evenings: [Settlement], billed_before: [Money]) 
 
   proved require run.invoice is not none or run.earlier_invoices.is_empty()
   proved require evenings.all(settlement => box_office.shares_fit(settlement))
-  claim succeeds == every holder in run.holders { share_fits(holder, run, evenings) }
+  claim succeeds == every holder in run.holders { earnings_fit(holder, run, evenings) }
   claim if succeeds {
     result.size == run.holders.size and every i in 0..run.holders.size {
-      is_holders_part(result[i], run.holders[i], run, evenings)
-        and result[i].due.units == cents_due(run.holders[i], run, evenings)
-        and (result[i].credit else 0).units == cents_credit(run.holders[i], run, evenings)
-        and (result[i].held_over else 0).units == cents_held_over(run.holders[i], run, evenings)
+      statement.is_statement(result[i], run.holders[i], run, evenings)
     }
   }
 
-  List.filled_by(run.holders.size, i => {
-    share = statement.draw_up(run.holders[i], evenings, run.is_final())
-    if run.invoice is none { return share }
-    balance = statement.less_billed(share, billed_before[i], run.is_final())
-    minimum = run.minimum_bill else return balance
-    statement.less_held_over(balance, minimum, run.is_final())
-  })
+  List.filled_by(
+    run.holders.size,
+    i => statement.draw_up(run.holders[i], run, evenings, billed_before[i]),
+  )
 }
 
 fn entry_for(holder: Statement) -> Entry {

@@ -23,6 +23,8 @@ pub data Run is Json {
 // The last date that an interim invoice covers. Any other invoice covers the whole run.
 pub fn Run.through(self) -> time.Date? { @invoice?.through }
 
+// Whether the invoice covers the whole run. That's also true of a run with no `invoice`, which is
+// billed all at once.
 pub fn Run.is_final(self) -> Bool { @through() is none }
 
 // The listed title that this one would count as a repeat of.

@@ -10,7 +10,12 @@ fn statement_for_ines(advance: Money, take fees: List<Fee> = []) -> Statement {
 
   evenings = [evening(1, ["Dawn", "Ember"], 5000), evening(2, ["Dawn", "Ember"], 5000)]
   settlements = evenings.map(night => box_office.settle(night, season([])))
-  draw_up(Holder { name: "Ines", advance, agreements, fees }, settlements, is_final: true)
+  draw_up(
+    Holder { name: "Ines", advance, agreements, fees },
+    season([]),
+    settlements,
+    billed_before: 0,
+  )
 }
 
 test "an advance is deducted once, across works and evenings" {
