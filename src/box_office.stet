@@ -93,6 +93,15 @@ pub fn settle_evenings(run: Run) -> List<Settlement> {
   claim if fails money.TooLarge {} { not costs_fit(run) }
   claim if succeeds { are_settled(result, covered(run), run) }
 
+  // A work gets a share only if it's on one of the run's programs.
+  claim if succeeds {
+    every settlement in result {
+      every share in settlement.shares {
+        run.evenings.any(evening => evening.program.has(share.work))
+      }
+    }
+  }
+
   // Later evenings are settled too, since that's what finds their mistakes.
   var settlements = run.evenings.map(evening => settle(evening, run))
   if run.through() is some(last) {

@@ -5,7 +5,7 @@ import ./ledger
 import ./money { Money }
 import ./records
 import ./repeats
-import ./run { Entry, Evening, Holder, Name, Record, Run, Stage }
+import ./run { Evening, Name, Record, Run, Stage }
 import ./statement { Statement, cents_credit, cents_due, cents_held_over, earnings_fit }
 import ./validation
 
@@ -174,65 +174,64 @@ pub fn calculate(run: Run) -> Invoice {
     every evening in run.evenings { repeats.are_distinct(evening.costs, cost => cost) }
   }
 
+  // Each of the first four steps refuses some mistakes, so their order decides which one is named.
   validation.validate(run)
   records.validate(run)
-  evenings = box_office.settle_evenings(run)
+  settlements = box_office.settle_evenings(run)
+  billed_before = ledger.billed_before(run)
+  statements = draw_up_statements(run, settlements, billed_before)
 
-  prove every settlement in evenings {
-    every share in settlement.shares {
-      run.evenings.any(evening => evening.program.has(share.work))
-    }
+  Invoice {
+    company: run.company,
+    currency: run.currency,
+    total: money.total(statements.map(each => each.due)),
+    total_credit: total_credit(run, statements),
+    total_held_over: total_held_over(run, statements),
+    record: records.make(run, statements),
+    evenings: settlements,
+    holders: statements,
   }
-
-  holders = draw_up_statements(run, evenings, ledger.billed_before(run))
-  prove holders.sum(holder => holder.due.units)
-    == run.holders.sum(holder => cents_due(holder, run, evenings))
-  prove holders.sum(holder => (holder.credit else 0).units)
-    == run.holders.sum(holder => cents_credit(holder, run, evenings))
-  prove holders.sum(holder => (holder.held_over else 0).units)
-    == run.holders.sum(holder => cents_held_over(holder, run, evenings))
-  total = money.total(holders.map(holder => holder.due))
-  var bill = Invoice { company: run.company, currency: run.currency, evenings, holders, total }
-  if run.invoice is some(stage) {
-    entries = bill.holders.map(holder => entry_for(holder))
-    bill.total_credit = money.total(entries.map(entry => entry.credited))
-    if run.minimum_bill is not none {
-      bill.total_held_over = money.total(bill.holders.map(holder => holder.held_over else 0))
-    }
-
-    bill.record = Record {
-      number: stage.number,
-      through: stage.through,
-      company: run.company,
-      currency: run.currency,
-      earlier_count: run.earlier_invoices.size,
-      holders: entries,
-    }
-  }
-
-  bill
 }
 
-fn draw_up_statements(run: Run, evenings: [Settlement], billed_before: [Money]) -> List<Statement> {
+fn draw_up_statements(
+  run: Run,
+  settlements: [Settlement],
+  billed_before: [Money],
+) -> List<Statement> {
   proved require billed_before.size == run.holders.size and every i in 0..run.holders.size {
     billed_before[i].units == ledger.cents_before(run.holders[i], run)
   }
 
   proved require run.invoice is not none or run.earlier_invoices.is_empty()
-  proved require evenings.all(settlement => box_office.shares_fit(settlement))
-  claim succeeds == every holder in run.holders { earnings_fit(holder, run, evenings) }
+  proved require settlements.all(settlement => box_office.shares_fit(settlement))
+  claim succeeds == every holder in run.holders { earnings_fit(holder, run, settlements) }
   claim if succeeds {
     result.size == run.holders.size and every i in 0..run.holders.size {
-      statement.is_statement(result[i], run.holders[i], run, evenings)
+      statement.is_statement(result[i], run.holders[i], run, settlements)
     }
+  }
+
+  claim if succeeds {
+    result.sum(each => each.due.units)
+        == run.holders.sum(holder => cents_due(holder, run, settlements))
+      and result.sum(each => (each.credit else 0).units)
+        == run.holders.sum(holder => cents_credit(holder, run, settlements))
+      and result.sum(each => (each.held_over else 0).units)
+        == run.holders.sum(holder => cents_held_over(holder, run, settlements))
   }
 
   List.filled_by(
     run.holders.size,
-    i => statement.draw_up(run.holders[i], run, evenings, billed_before[i]),
+    i => statement.draw_up(run.holders[i], run, settlements, billed_before[i]),
   )
 }
 
-fn entry_for(holder: Statement) -> Entry {
-  Entry { name: holder.holder, billed: holder.due, credited: holder.credit else 0 }
+fn total_credit(run: Run, statements: [Statement]) -> Money? {
+  if run.invoice is none { return none }
+  money.total(statements.map(each => each.credit else 0))
+}
+
+fn total_held_over(run: Run, statements: [Statement]) -> Money? {
+  if run.invoice is none or run.minimum_bill is none { return none }
+  money.total(statements.map(each => each.held_over else 0))
 }

@@ -1,8 +1,10 @@
-// Checks the records of a run's earlier invoices. Their amounts are checked in ledger.stet.
+// Makes an invoice's record, and checks those of earlier invoices. Their amounts are added up and
+// checked in ledger.stet.
 import ./names
 import ./problem { Problem }
 import ./repeats { are_distinct, find_repeat }
-import ./run { Record, Run, Stage }
+import ./run { Entry, Record, Run, Stage }
+import ./statement { Statement }
 
 pub spec fn are_valid(run: Run) -> Bool {
   stage = run.invoice else return run.earlier_invoices.size == 0
@@ -47,6 +49,23 @@ pub spec fn may_follow(stage: Stage, record: Record) -> Bool {
 // Whether the run has at least as many other records as this one was made with.
 pub spec fn shows_no_gap(record: Record, run: Run) -> Bool {
   (record.earlier_count else 0) < run.earlier_invoices.size
+}
+
+// The record of the invoice that has these statements. A run with no `invoice` gets none.
+pub fn make(run: Run, statements: [Statement]) -> Record? {
+  stage = try run.invoice
+  Record {
+    number: stage.number,
+    through: stage.through,
+    company: run.company,
+    currency: run.currency,
+    earlier_count: run.earlier_invoices.size,
+    holders: statements.map(statement => entry_for(statement)),
+  }
+}
+
+fn entry_for(statement: Statement) -> Entry {
+  Entry { name: statement.holder, billed: statement.due, credited: statement.credit else 0 }
 }
 
 pub fn validate(run: Run) {
