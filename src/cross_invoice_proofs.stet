@@ -43,7 +43,7 @@ pub proof fn nothing_is_billed_twice(run: Run, again: Run, record: Record) {
   require again.through() == run.through()
   require is_permutation(again.earlier_invoices, run.earlier_invoices + [record])
   require calculate(again) succeeds
-  claim every holder in calculate(again).holders { holder.due == 0 and holder.credit == 0 }
+  claim every statement in calculate(again).holders { statement.due == 0 and statement.credit == 0 }
   claim calculate(again).total == 0 and calculate(again).total_credit == 0
 
   box_office.same_settlements(run, again)
@@ -98,17 +98,17 @@ pub proof fn holders_are_held_over_separately(run: Run, without: Run, minimum: M
   require run.minimum_bill == minimum and identical(without, Run { ..run, minimum_bill: none })
   require calculate(run) succeeds and calculate(without) succeeds
 
-  spec parts = calculate(run).holders
+  spec statements = calculate(run).holders
   spec usual = calculate(without).holders
   claim every i in 0..run.holders.size {
-    parts[i].credit == usual[i].credit and parts[i].overbilled == usual[i].overbilled
+    statements[i].credit == usual[i].credit and statements[i].overbilled == usual[i].overbilled
   }
 
   claim every i in 0..run.holders.size {
     if run.is_final() or usual[i].due >= minimum {
-      parts[i].due == usual[i].due
+      statements[i].due == usual[i].due
     } else {
-      parts[i].due == 0 and parts[i].held_over == usual[i].due
+      statements[i].due == 0 and statements[i].held_over == usual[i].due
     }
   }
 }

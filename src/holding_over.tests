@@ -4,7 +4,7 @@ import ./money { Money }
 import ./run { Entry, Fee, Holder, Record, Run, Stage }
 import ./samples { dues, final, followed_by, interim, record_of, three_months, with_minimum }
 
-fn held_over(bill: Invoice) -> List<Money?> { bill.holders.map(holder => holder.held_over) }
+fn held_over(bill: Invoice) -> List<Money?> { bill.holders.map(statement => statement.held_over) }
 
 fn through_march(minimum: Money = 150) -> Run { with_minimum(minimum, interim("1", "2027-03-31")) }
 
@@ -53,7 +53,7 @@ test "an excess is shown as overbilled, however small" {
   var run = followed_by(through_april(), interim("2b", "2027-04-30"))
   run.evenings[1].receipts = 11_000
   bill = calculate(run)
-  expect bill.holders.map(holder => holder.overbilled) == [25, 10, 0]
+  expect bill.holders.map(statement => statement.overbilled) == [25, 10, 0]
   expect held_over(bill) == [0, 0, 0] and bill.total_held_over == 0 and bill.total == 0
 }
 

@@ -8,7 +8,7 @@ test "a work that owes no royalty still takes its share of the evening" {
   expect calculate(season([evening(1, ["Dawn", "Folk"], 1000)], [ines])).total == 75
 }
 
-test "one holder's advance doesn't come off another's share" {
+test "one holder's advance doesn't come off what another is owed" {
   ines =
     holder_with("Ines", Agreement { work: "Dawn", role: :choreographer, percent: 10 }, advance: 900)
   omar = holder_with("Omar", Agreement { work: "Dawn", role: :composer, percent: 4 })

@@ -2,7 +2,7 @@
 import server/scenarios { CommandResult, run_command, start_command }
 import ./model { History, Plan }
 import ./run { Entry, Name, Record }
-import ./samples { final, interim, monthly_records, premiere, three_months, with_minimum }
+import ./samples { dues, final, interim, monthly_records, premiere, three_months, with_minimum }
 
 const spring: Str = embed "../examples/spring.json"
 const spring_invoice: Str = embed "../examples/spring.txt"
@@ -17,7 +17,7 @@ test "the spring example bills the amounts that were worked out by hand" with sc
     expect outcome.exit_code == 0 and outcome.stderr == ""
 
     bill = json.decode_strict<invoice.Invoice>(outcome.stdout)
-    expect bill.holders.map(holder => holder.due) == [250.00, 0.00, 1142.50, 400.00]
+    expect dues(bill) == [250.00, 0.00, 1142.50, 400.00]
     expect bill.total == 1792.50
     expect run_command(each("--json", "--json -"), input: spring) == outcome
   })
@@ -328,7 +328,7 @@ test "what's held over is in the JSON, even if it's zero" with scenarios {
   (stage, held) = each((interim("1", "2027-03-31"), "120.00"), (final("1"), "0.00"))
   with_tool(() => {
     bill = json.parse(run_command("--json", input: json.encode(with_minimum(150, stage))).stdout)
-    expect bill.at("holders").items().map(holder => holder.at("held_over").json())
+    expect bill.at("holders").items().map(statement => statement.at("held_over").json())
       == ["0.00", held, "0.00"]
     expect bill.at("total_held_over").json() == held
   })

@@ -5,7 +5,7 @@ import ./money { Amount, Percent, Quantity }
 import ./problem { Problem }
 import ./run { Agreement, Cost, Evening, Fee, Guarantee, Holder, Record, Role, Run, Stage }
 import ./running_time { RunningTime }
-import ./samples { march, record_of }
+import ./samples { dues, march, record_of }
 
 // There are few works and holders, so that they often meet.
 type Work = dawn | ember | folk
@@ -181,7 +181,7 @@ test "an invoice matches the model" (plan: Plan) {
     == plan.nights.map(night => model_shares(plan, night))
 
   due = Person.all.map(person => model_owed(plan, person))
-  expect actual.holders.map(holder => holder.due.units) == due
+  expect actual.holders.map(statement => statement.due.units) == due
   expect actual.total.units == due.sum()
 }
 
@@ -213,15 +213,14 @@ test "one more cost is refused just if its evening has one of that kind and amou
   }
 }
 
-test "the order in which evenings, holders and agreements are entered changes nobody's share" (
+test "the order of evenings, holders and agreements doesn't change what anyone is due" (
   plan: Plan,
 ) {
   run = to_run(plan)
   var backward = Run { ..run, evenings: run.evenings.reversed(), holders: run.holders.reversed() }
   for edit holder in backward.holders { holder.agreements.reverse() }
 
-  expect invoice.calculate(backward).holders.reversed().map(holder => holder.due)
-    == invoice.calculate(run).holders.map(holder => holder.due)
+  expect dues(invoice.calculate(backward)).reversed() == dues(invoice.calculate(run))
 }
 
 type Days = Int where 0 <= it <= 3
@@ -295,11 +294,11 @@ test "each invoice of a run that's billed in stages matches the model" (history:
       excess = max(paid[at] - owed, 0)
       credit = if billing.last_day is none { excess } else { 0 }
 
-      holder = actual.holders[at]
-      expect holder.owed_to_date?.units == owed and holder.billed_before?.units == paid[at]
-      expect holder.due.units == due and holder.credit?.units == credit
-      expect holder.overbilled?.units == excess - credit
-      expect holder.held_over?.units == billing.minimum.map(_ => held)
+      statement = actual.holders[at]
+      expect statement.owed_to_date?.units == owed and statement.billed_before?.units == paid[at]
+      expect statement.due.units == due and statement.credit?.units == credit
+      expect statement.overbilled?.units == excess - credit
+      expect statement.held_over?.units == billing.minimum.map(_ => held)
       paid[at] += due - credit
       total += due
       total_credit += credit
@@ -318,9 +317,9 @@ test "however a run was staged or corrected, a final invoice brings it to a sing
   records = last.earlier_invoices + [record_of(last)]
   closing = record_of(Run { ..last, invoice: Stage { number: "last" }, earlier_invoices: records })
   single = invoice.calculate(Run { ..last, invoice: none, earlier_invoices: [] })
-  for at, holder in single.holders {
+  for at, statement in single.holders {
     entries = (records + [closing]).map(record => record.holders[at])
-    expect entries.sum(entry => entry.billed.units - entry.credited.units) == holder.due.units
+    expect entries.sum(entry => entry.billed.units - entry.credited.units) == statement.due.units
     expect entries.all(entry => entry.billed == 0 or entry.credited == 0)
   }
 }
@@ -337,9 +336,7 @@ test "invoicing again with nothing changed bills and credits nothing" (history: 
   }
 }
 
-test "a holder's part of an invoice is the same as if they were the only holder" (
-  history: History,
-) {
+test "a holder's statement is the same as if they were the only holder" (history: History) {
   at = each(0, 1)
   for run in to_runs(history) {
     var alone = Run { ..run, holders: [run.holders[at]] }

@@ -18,7 +18,7 @@ pub fn render(bill: Invoice) -> Text {
   for settlement in bill.evenings { page.add_evening(settlement) }
 
   page.add_heading("RIGHTS HOLDERS")
-  for holder in bill.holders { page.add_holder(holder) }
+  for statement in bill.holders { page.add_statement(statement) }
 
   page.add_note("")
   page.add_line("TOTAL DUE, {bill.currency}", bill.total)
@@ -51,27 +51,33 @@ fn Page.add_evening(edit self, settlement: Settlement) {
   }
 }
 
-fn Page.add_holder(edit self, holder: Statement) {
+fn Page.add_statement(edit self, statement: Statement) {
   // On a line by itself, a name could pass for any other line, such as the total.
-  @add_heading("Holder: {holder.holder}")
-  for each in holder.royalties { @add_royalty(each) }
-  if holder.advance_deducted > 0 { @add_line("  Advance deducted", -holder.advance_deducted) }
-  if holder.advance_left > 0 {
-    @add_note("  Advance not yet earned: {figure(holder.advance_left)}")
+  @add_heading("Holder: {statement.holder}")
+  for each in statement.royalties { @add_royalty(each) }
+  if statement.advance_deducted > 0 { @add_line("  Advance deducted", -statement.advance_deducted) }
+  if statement.advance_left > 0 {
+    @add_note("  Advance not yet earned: {figure(statement.advance_left)}")
   }
 
-  for charge in holder.charges { @add_line("  {describe(charge.fee)}", charge.amount) }
-  @add_balance(holder)
-  @add_line("  Due", holder.due)
+  for charge in statement.charges { @add_line("  {describe(charge.fee)}", charge.amount) }
+  @add_staged_amounts(statement)
+  @add_line("  Due", statement.due)
 }
 
-fn Page.add_balance(edit self, holder: Statement) {
+fn Page.add_staged_amounts(edit self, statement: Statement) {
   // This is the sum of the lines above it, so it stays out of their column.
-  if holder.owed_to_date is some(owed) and owed > 0 { @add_note("  Owed to date: {figure(owed)}") }
-  if holder.billed_before is some(billed) and billed > 0 { @add_line("  Billed before", -billed) }
-  @add_unless_zero("  Overbilled, carried forward", holder.overbilled)
-  @add_unless_zero("  Credit to the company", holder.credit)
-  if holder.held_over is some(held) and held > 0 { @add_line("  Held over", -held) }
+  if statement.owed_to_date is some(owed) and owed > 0 {
+    @add_note("  Owed to date: {figure(owed)}")
+  }
+
+  if statement.billed_before is some(billed) and billed > 0 {
+    @add_line("  Billed before", -billed)
+  }
+
+  @add_unless_zero("  Overbilled, carried forward", statement.overbilled)
+  @add_unless_zero("  Credit to the company", statement.credit)
+  if statement.held_over is some(held) and held > 0 { @add_line("  Held over", -held) }
 }
 
 fn Page.add_royalty(edit self, royalty: Royalty) {

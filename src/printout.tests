@@ -14,12 +14,12 @@ fn printed_amount(line: Str) -> Amount? {
 
 fn expect_lines_add_up(bill: Invoice) {
   (_, holders) = render(bill).cut_text("RIGHTS HOLDERS")
-  var subtotal: Amount = 0, shares = List<Amount>(), totals = List<Amount>()
+  var subtotal: Amount = 0, printed_dues = List<Amount>(), totals = List<Amount>()
   for line in (holders else panic("the heading is printed")).lines() {
     amount = printed_amount(line) else continue
     if line.starts_with("  Due") {
       expect amount == subtotal
-      shares.push(amount)
+      printed_dues.push(amount)
       subtotal = 0
     } else if line.starts_with("TOTAL DUE") {
       totals.push(amount)
@@ -28,11 +28,13 @@ fn expect_lines_add_up(bill: Invoice) {
     }
   }
 
-  expect shares.map(share => share.units) == bill.holders.map(holder => holder.due.units)
-  expect totals == [shares.sum()]
+  expect printed_dues.map(due => due.units) == bill.holders.map(statement => statement.due.units)
+  expect totals == [printed_dues.sum()]
 }
 
-test "the printed lines add up to each holder's share, and the shares to the total" (plan: Plan) {
+test "the printed lines add up to what each holder is due, and those amounts to the total" (
+  plan: Plan,
+) {
   expect_lines_add_up(invoice.calculate(model.to_run(plan)))
 }
 
@@ -183,7 +185,7 @@ test "each royalty shows its work, percent, shares and guarantee" (plan: Plan) {
   printed = section(bill, "RIGHTS HOLDERS", "TOTAL DUE")
     .filter(line => not others.any(start => line.starts_with(start)))
   expect printed == bill.holders.flat_map(
-    holder => holder.royalties.flat_map(royalty => expected_lines(royalty))
+    statement => statement.royalties.flat_map(royalty => expected_lines(royalty))
   )
 }
 
@@ -323,14 +325,14 @@ test "each amount of a staged invoice is shown unless it's zero" (history: Histo
     bill = invoice.calculate(run)
     has_minimum = run.minimum_bill is not none
     var expected = List<Text>()
-    for holder in bill.holders {
-      expected.push("Holder: {holder.holder}")
-      expected.append(expected_amount("Owed to date: ", holder.owed_to_date))
-      expected.append(expected_amount("Billed before -", holder.billed_before))
-      expected.append(expected_amount("Overbilled, carried forward ", holder.overbilled))
-      expected.append(expected_amount("Credit to the company ", holder.credit))
+    for statement in bill.holders {
+      expected.push("Holder: {statement.holder}")
+      expected.append(expected_amount("Owed to date: ", statement.owed_to_date))
+      expected.append(expected_amount("Billed before -", statement.billed_before))
+      expected.append(expected_amount("Overbilled, carried forward ", statement.overbilled))
+      expected.append(expected_amount("Credit to the company ", statement.credit))
       if has_minimum {
-        expected.append(expected_amount("Held over -", holder.held_over))
+        expected.append(expected_amount("Held over -", statement.held_over))
       }
     }
 

@@ -7,7 +7,7 @@ import ./running_time { RunningTime }
 
 pub const largest: Money = 92233720368547758.07
 
-pub fn dues(bill: Invoice) -> List<Money> { bill.holders.map(holder => holder.due) }
+pub fn dues(bill: Invoice) -> List<Money> { bill.holders.map(statement => statement.due) }
 
 pub fn march(day: Int) -> time.Date { time.Date.of(2027, 3, day) else panic("not a day in March") }
 

@@ -50,7 +50,7 @@ test "an evening after an interim invoice's date can't be entered twice" {
   expect calculate(run) fails Problem.repeated_evening(date("2027-05-05"))
 }
 
-fn credits(bill: Invoice) -> List<Money?> { bill.holders.map(holder => holder.credit) }
+fn credits(bill: Invoice) -> List<Money?> { bill.holders.map(statement => statement.credit) }
 
 test "each month bills only what's new, and the three come to a single invoice" {
   second = calculate(three_months(interim("2", "2027-04-30"), monthly_records(1)))
@@ -67,8 +67,8 @@ test "an interim invoice credits nothing, and later evenings absorb what was ove
   run.evenings[1].receipts = 2000
   corrected = calculate(run)
   expect corrected.total == 0 and corrected.total_credit == 0 and credits(corrected) == [0, 0, 0]
-  expect corrected.holders.map(holder => holder.owed_to_date) == [0, 140, 400]
-  expect corrected.holders.map(holder => holder.overbilled) == [200, 100, 0]
+  expect corrected.holders.map(statement => statement.owed_to_date) == [0, 140, 400]
+  expect corrected.holders.map(statement => statement.overbilled) == [200, 100, 0]
 
   last = calculate(followed_by(run, final("3")))
   expect dues(last) == [50, 260, 0] and last.total == 310
@@ -80,7 +80,7 @@ test "a final invoice credits what was overbilled, once, and not out of the tota
   fourth = calculate(run)
   expect dues(fourth) == [0, 0, 50] and fourth.total == 50
   expect credits(fourth) == [100, 0, 0] and fourth.total_credit == 100
-  expect fourth.holders.all(holder => holder.overbilled == 0)
+  expect fourth.holders.all(statement => statement.overbilled == 0)
 
   fifth = calculate(followed_by(run, final("5")))
   expect fifth.holders[0].billed_before == 400
