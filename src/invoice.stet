@@ -106,11 +106,22 @@ fn draw_up_statements(
 }
 
 fn total_credit(run: Run, statements: [Statement]) -> Money? {
+  spec cents = statements.sum(each => (each.credit else 0).units)
+  proved require run.invoice is not none or statements.all(each => each.credit is none)
+  claim succeeds == money.fits(cents)
+
   if run.invoice is none { return none }
   money.total(statements.map(each => each.credit else 0))
 }
 
 fn total_held_over(run: Run, statements: [Statement]) -> Money? {
+  spec cents = statements.sum(each => (each.held_over else 0).units)
+  proved require if run.invoice is none or run.minimum_bill is none {
+    statements.all(each => each.held_over is none)
+  }
+
+  claim succeeds == money.fits(cents)
+
   if run.invoice is none or run.minimum_bill is none { return none }
   money.total(statements.map(each => each.held_over else 0))
 }
