@@ -15,7 +15,7 @@ pub spec fn is_valid(run: Run) -> Bool {
     and has_distinct_holders(run)
     and every evening in run.evenings { has_distinct_costs(evening) }
     and every holder in run.holders { has_valid_agreements(holder, run) }
-    and every title in run.works.keys() { millionths_promised(title, run) <= 1_000_000 }
+    and has_no_overpromised_work(run)
 }
 
 pub spec fn has_distinct_titles(run: Run) -> Bool {
@@ -55,6 +55,10 @@ pub spec fn millionths_promised(work: Text, run: Run) -> Int {
   })
 }
 
+pub spec fn has_no_overpromised_work(run: Run) -> Bool {
+  every title in run.works.keys() { millionths_promised(title, run) <= 1_000_000 }
+}
+
 pub fn validate(run: Run) {
   claim succeeds == is_valid(run)
 
@@ -68,9 +72,7 @@ pub fn validate(run: Run) {
 
   for evening in run.evenings { validate_costs(evening) }
   for holder in run.holders { validate_agreements(holder, run) }
-  if run.works.keys().first_where(title => is_overpromised(title, run)) is some(title) {
-    fail Problem.over_100_percent(title)
-  }
+  validate_percents(run)
 }
 
 // With both "Dawn" and "dawn" listed, a program could name one and an agreement the other.
@@ -143,6 +145,14 @@ fn validate_agreements(holder: Holder, run: Run) {
 // A guarantee of 0 counts, since that's how the archive records a waived royalty.
 fn lacks_terms(agreement: Agreement) -> Bool {
   agreement.percent == 0 and agreement.guarantee is none
+}
+
+fn validate_percents(run: Run) {
+  claim succeeds == has_no_overpromised_work(run)
+
+  if run.works.keys().first_where(title => is_overpromised(title, run)) is some(title) {
+    fail Problem.over_100_percent(title)
+  }
 }
 
 fn is_overpromised(work: Text, run: Run) -> Bool {
