@@ -43,14 +43,10 @@
 - A work that's on a program twice takes two shares, and earns that evening's guarantee once.
 - An evening's guarantee can be held over like any other royalty.
 - A percentage is rounded on each evening, and a fee on each line.
-- Each agreement is rounded by itself, so that a holder can check their own line without knowing the
-  others' terms. A work's holders may thus get more between them than their percents come to, by up
-  to half a cent for each agreement on each evening: two with 50% of 1,000.01 get 500.01 each.
 
 ### What's entered
 - A percent is from 0 to 100, with up to four decimal places. An amount or a quantity has up to two,
   and can't be negative. Nothing is rounded on the way in.
-- Each of a date's performances counts as an evening.
 - A running time is more than zero, and the same on every evening. Each part after a colon has two
   digits and is below 60.
 - A name with nothing in it to see is refused as blank.
@@ -64,5 +60,5 @@
 - Records have no order, so a holder's credits are compared with their bills only in total, and the
   records' dates only with this invoice's. A record may both bill and credit one holder.
 - A record's `company`, `currency` or `earlier_count` that's `null` is the same as none. A count is
-  written without a point, so `1.0` is refused.
+  0 or more, and is written without a point, so `1.0` is refused.
 - An invoice's own record spells each name as the run does.

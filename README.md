@@ -1,306 +1,323 @@
 # Dance Staging Royalties
 
-A Stet library that works out what a company owes for a run of notated dances, and a small command
-that drives it. It takes the permitted costs off each evening's receipts, divides the rest among the
-works by running time, pays each agreement the greater of its percentage and its guarantee, deducts
-advances, adds fees, and returns an invoice with each rights holder's share. A long run can be
-[billed in stages](#billing-in-stages) and corrected, and small amounts can be
-[held over](#holding-over-small-amounts).
+An archive licenses dances, and companies stage them from written notation. This program works out
+what a company owes for a run of performances. You enter each evening's program and receipts, and the
+terms of each rights holder, and it gives you an invoice. It's a Stet library with a small command.
 
-[NOTES.md](NOTES.md) has the rules for guarantees, advances and rounding.
+Before you send a real invoice, read the [limits](#limits). The calculation is
+[proved](#whats-proved), while reading a run and printing its invoice are
+[only tested](#whats-only-tested).
 
-## The command
+## A first invoice
 
-    stet build
-    tmp/main examples/spring.json           # prints the invoice in examples/spring.txt
-    tmp/main --json < examples/spring.json  # prints the same invoice as JSON
+Save this run as run.json, in the project's folder:
 
-It exits with 1 if the run has a mistake in it, 2 for a wrong option or a file that can't be read,
-and 3 if the invoice can't be written.
+```json
+{
+  "company": "Harbor Ballet",
+  "currency": "USD",
+  "permitted_costs": ["tax"],
+  "works": { "Dawn": "30:00", "Reel": "10:00" },
+  "evenings": [
+    {
+      "date": "2027-03-05",
+      "program": ["Dawn", "Reel"],
+      "receipts": 1100.00,
+      "costs": [{ "kind": "tax", "amount": 100.00 }]
+    }
+  ],
+  "holders": [
+    { "name": "Ann", "agreements": [{ "work": "Dawn", "role": "composer", "percent": 10 }] }
+  ]
+}
+```
 
-A run is one JSON object. [examples/spring.json](examples/spring.json) and
-[examples/correction.json](examples/correction.json) use most of the fields below. Those in brackets
-can be left out, and any other is refused.
+Build the command with `stet build`, and then give it the run:
+
+```sh
+tmp/main run.json
+```
+
+It prints this invoice:
+
+```text
+Royalty invoice for Harbor Ballet
+
+BOX OFFICE
+
+2027-03-05
+  Receipts                         1,100.00
+  Permitted costs                   -100.00
+  Net to divide                    1,000.00
+    Dawn (30:00)                     750.00
+    Reel (10:00)                     250.00
+
+RIGHTS HOLDERS
+
+Holder: Ann
+  Dawn, as composer
+    2027-03-05: 10% of 750.00         75.00
+  Due                                 75.00
+
+TOTAL DUE, USD                        75.00
+```
+
+With `--json` it prints the invoice as JSON, and with no file it reads standard input. It exits with 1
+if the run is refused, 2 for a wrong option or a file that can't be read, and 3 if the invoice can't be
+written. [examples/spring.json](examples/spring.json) is a fuller run, with guarantees, advances and
+fees, and [examples/spring.txt](examples/spring.txt) is its invoice.
+
+## How an invoice is worked out
+
+1. Each cost of a permitted kind comes off its evening's receipts, down to zero. Any other cost is
+   listed as not permitted.
+2. The rest is divided exactly among all the works on the program, by running time. Each share is
+   rounded down. The odd cents go to the works that lost most by that, and in a tie to the earlier one.
+3. An agreement earns its percent of its work's share, on the evenings when that work was performed.
+4. If its guarantee is more, it earns that instead. A `per_evening` guarantee is compared on each of
+   those evenings, and a `per_run` one with their total. A work that was never performed earns neither.
+5. A holder's advance comes off their royalties once, and never by more than they come to.
+6. The holder is owed what's left, plus their fees. Percentages and fees are rounded to the nearest
+   cent, with a half going up.
+
+## Entering a run
+
+A run is one JSON object. The fields in brackets can be left out.
 
 | Object | Fields |
 |-|-|
-| run | `company`, `currency`, [`permitted_costs`]: kinds of cost, `works`: each title with its running time, such as `"28:30"` or `"1:30:00"`, `evenings`, `holders`, [`invoice`], [`earlier_invoices`]: records, [`minimum_bill`]: an amount |
+| run | `company`, `currency`, [`permitted_costs`]: kinds of cost, `works`: each title with its running time, `evenings`, `holders`, [`invoice`], [`earlier_invoices`]: records, [`minimum_bill`] |
 | evening | `date`, [`label`], `program`: the titles that were performed, `receipts`, [`costs`] |
 | cost | `kind`, `amount` |
 | holder | `name`, [`advance`], [`agreements`], [`fees`] |
-| agreement | `work`, `role`: `choreographer`, `composer` or `notator`, [`percent`], [`guarantee`]: `{"per_evening": 150}` or `{"per_run": 2000}` |
+| agreement | `work`, `role`: `choreographer`, `composer` or `notator`, [`percent`], [`guarantee`]: `{"per_evening": 150}`, `{"per_run": 2000}` or `null` for none |
 | fee | `kind`: `score_rental` or `coaching`, `description`, `rate`, [`quantity`] |
 | invoice | `number`: a name, such as `"2027-014"`, [`through`]: a date |
-| record | `number`, [`through`], [`company`], [`currency`], [`earlier_count`]: a whole number, 0 or more, `holders`: entries |
+| record | `number`, [`through`], [`company`], [`currency`], [`earlier_count`]: how many records it was made with, `holders`: entries |
 | entry | `name`, [`billed`], [`credited`] |
 
-A run has one currency, which is only a label, and every currency is billed to two decimal places.
-So 10% of 1,005 yen is billed as 100.50, and an amount in dinars with three places is refused.
+Enter each performance as an evening, even a matinee. List every work, including those that owe no
+royalty and so have no agreement. A holder may have only fees, and two fees that are alike are both
+charged.
 
-A running time is minutes and seconds, or hours, minutes and seconds. **"1:30" is 90 seconds,** so
-write an hour and a half as "1:30:00" or "90:00". An invoice shows either as 90:00.
+A running time is minutes and seconds, such as "90:00", or hours, minutes and seconds, such as
+"1:30:00". An invoice shows either as 90:00.
 
-When a date has several performances, each needs its own label. An evening can't have two costs of the
-same kind and amount, permitted or not, so if both are real, enter their sum.
+### Mistakes that are refused
 
-A work that owes no royalty is listed in `works`, and has no agreement. A holder may have only fees.
-An excerpt is listed as a work of its own, and needs its own agreements, or it earns nothing.
+A run gets no invoice if it has:
 
-An agreement needs a percent above 0 or a guarantee, even if its work wasn't performed, or the run
-is refused. `"guarantee": null` means no guarantee. To record a waived royalty, leave out the
-percent and state a guarantee of 0, as in `"guarantee": {"per_run": 0}`.
+- a work or a holder that's listed twice
+- a performance that shares its date, and has no label of its own
+- two costs of the same kind and amount on one evening, permitted or not (if both are real, enter
+  their sum)
+- a title on a program or in an agreement that isn't spelled exactly as in `works`
+- two agreements for the same holder, work and role
+- a work whose percents add up to over 100
+- an agreement with neither a percent above 0 nor a guarantee, even if its work wasn't performed (for
+  a waived royalty, leave out the percent and give a guarantee of 0)
+
+A run that's billed in stages is also refused for:
+
+- earlier invoices without `invoice`
+- an invoice number that's used twice, counting this invoice's
+- a record whose `company` or `currency` differs from the run's
+- a record whose `earlier_count` is more than the number of other records, since one must be missing
+- a record's holder who isn't in the run, or is in that record twice
+- a holder whose earlier credits add up to more than their earlier bills
+- an interim invoice after a final one, or after one with a later `through`
+
+The command also refuses what it can't read as a run, such as a negative amount, an unknown field, a
+field that's given twice, or a guarantee with both `per_evening` and `per_run`.
+
+### When two names are the same
+
+When the program looks for repeats, permitted costs, or a record's company, currency and holders, it
+ignores these differences between names:
+
+- It ignores case, and how an accent was typed. Turkish ı and İ count as i.
+- It ignores spaces at either end, and counts any gap as one space. A blank Braille cell, U+2800, is a
+  space.
+- It ignores invisible characters. Those are Unicode's default ignorable ones, U+FFF9 to U+FFFB, and
+  the control characters that aren't white space.
+- It ignores which apostrophe (U+0027, U+2018, U+2019, U+02BC), double quote (U+0022, U+201C, U+201D)
+  or hyphen (U+002D, U+2010 to U+2014, U+2212) was typed.
+
+Names are printed as they were entered. If a refused title differs from a listed one only in these
+ways, the message gives the listed one.
 
 ## Billing in stages
 
-Keep one growing run. Give it an `invoice` each time you bill it, and add that invoice's `record` to
-`earlier_invoices` before the next. Each holder's share is worked out afresh from the run's start.
-They're due what's owed to date, less what was billed before (their earlier bills less their earlier
-credits), and never below zero.
+To bill a long run as it goes, keep one growing run. Give it an `invoice` each time, and copy the
+`record` that `--json` prints into `earlier_invoices` before the next. Each holder is due what they're
+owed to date, less what was billed before (their earlier bills less their earlier credits), and never
+below zero. An invoice with a `through` date is interim, and one without is final.
 
-| | Interim: it has `through` | Final: it has none |
+| | Interim | Final |
 |-|-|-|
-| Evenings | Those on or before that date. Later ones are only checked for mistakes. | All |
-| A guarantee for the run | Waits. If the work has been performed and is short of it, a note says by how much. | Applies |
-| Evening guarantees, the advance and fees | Apply | Apply |
-| If too much was billed | It's shown as overbilled, since later evenings may absorb it. | It's credited to the company. |
-| An amount below `minimum_bill` | It's [held over](#holding-over-small-amounts). | It's billed. |
+| Evenings | It covers those on or before that date. Later ones are only checked for mistakes. | It covers them all. |
+| A guarantee for the run | It waits. A note shows how far a performed work is short of it. | It applies. |
+| Evening guarantees, the advance and fees | They apply. | They apply. |
+| Too much was billed | It's shown as overbilled, since later evenings may absorb it. | It's credited to the company, and doesn't come off the total due. |
+| An amount below `minimum_bill` | It's held over. | It's billed, since there may be no later invoice. |
 
 Say that two works of 30:00 share 12,000.00 on the 5th of March, April and May. Ann has 5% of one,
 and an advance of 400.00. Bo has 2% of the other, with a guarantee of 500.00 for the run. The Archive
 rents out a score for 400.00.
 
-1. For March, add `"invoice": {"number": "1", "through": "2027-03-05"}` to the run. Ann's 300.00
-   goes against her advance, and Bo is noted as 380.00 short of the guarantee. With `--json`, the
-   invoice ends with its record:
+| `invoice` | Ann | Bo | The Archive | Total due |
+|-|-:|-:|-:|-:|
+| `{"number": "1", "through": "2027-03-05"}` | 0.00 | 120.00 | 400.00 | 520.00 |
+| `{"number": "2", "through": "2027-04-30"}` | 200.00 | 120.00 | 0.00 | 320.00 |
+| `{"number": "3"}` | 300.00 | 260.00 | 0.00 | 560.00 |
 
-   ```json
-   "record": {
-     "number": "1",
-     "through": "2027-03-05",
-     "company": "Harbor Ballet",
-     "currency": "USD",
-     "earlier_count": 0,
-     "holders": [
-       { "name": "Ann", "billed": 0.00, "credited": 0.00 },
-       { "name": "Bo", "billed": 120.00, "credited": 0.00 },
-       { "name": "The Archive", "billed": 400.00, "credited": 0.00 }
-     ]
-   }
-   ```
-2. For April, copy that record unchanged into the list `earlier_invoices`, and change `invoice` to
-   `{"number": "2", "through": "2027-04-30"}`. The advance and the rental aren't repeated.
-3. After May, add the record of "2", and change `invoice` to `{"number": "3"}`. That's final, so Bo's
-   360.00 is raised to the guarantee. The three come to 1,400.00, as a single invoice would.
-4. Then May's receipts turn out to be 8,000.00, and the Archive is owed 50.00 for coaching. Correct
-   the run itself, leave the old records as they are, add that of "3", and make another final
-   invoice, "4". That run is [examples/correction.json](examples/correction.json), and its invoice is
-   [examples/correction.txt](examples/correction.txt).
+In JSON, each holder of a run with an `invoice` also has `owed_to_date`, `billed_before`, `overbilled`
+and `credit`, and the invoice has `total_credit` and `record`. Any other run gets none of them.
 
-| Invoice | Ann | Bo | The Archive | Total due | Total credit |
-|-|-:|-:|-:|-:|-:|
-| 1, interim | 0.00 | 120.00 | 400.00 | 520.00 | |
-| 2, interim | 200.00 | 120.00 | 0.00 | 320.00 | |
-| 3, final | 300.00 | 260.00 | 0.00 | 560.00 | |
-| 4, final | a credit of 100.00 | 0.00 | 50.00 | 50.00 | 100.00 |
+### Making a correction
 
-Credits never come off the total due or another holder's share. In JSON, each holder has
-`owed_to_date`, `billed_before`, `overbilled` and `credit`, and the invoice has `total_credit` and
-`record`. A run with no `invoice` gets none of those six.
+Correct the run itself, leave the old records as they are, and make another invoice. In
+[examples/correction.json](examples/correction.json), May's receipts turn out to be 8,000.00, and the
+Archive is owed 50.00 for coaching. [Its invoice](examples/correction.txt) bills that, and credits
+100.00 for Ann.
 
-These are refused:
-
-- earlier invoices without `invoice`
-- a number that's used twice, counting this invoice's
-- a record whose `company` or `currency` differs from the run's
-- a record that shows that another is missing: its `earlier_count`, which is how many records were in
-  `earlier_invoices` when it was made, is more than the number of other records
-- a record's holder who isn't in the run, or is in that record twice
-- a holder whose earlier credits add up to more than their earlier bills
-- an interim invoice after a final one
-- a `through` before an earlier invoice's (the same date is fine)
-
-So if someone was billed for by mistake, keep their name in `holders` and remove their agreements and
+If someone was billed for by mistake, keep their name in `holders` and remove their agreements and
 fees. The next final invoice credits it all.
 
-Nothing is remembered between invoices but their records, so there are limits:
+### Holding over small amounts
 
-- Leaving out the newest record isn't noticed, and whatever was on it is billed again. Nor is using a
-  record from the same company's other run.
-- A saved record may lack `company`, `currency` or `earlier_count`, and is checked only by those it has.
-- Records' counts aren't compared with each other.
-- Correcting the company's name means correcting it in the records too.
+Give a run a `minimum_bill` to let small amounts build up. It's compared with all that each holder
+would be due, and exactly the minimum is billed. A smaller amount is held over whole. It isn't due or
+recorded as billed, so a later invoice picks it up. With a minimum of 150.00 in the run above, invoice
+"1" holds over Bo's 120.00, and invoice "2" bills 240.00 for Bo.
+
+In JSON, a run with both `invoice` and `minimum_bill` gets `held_over` for each holder, and
+`total_held_over`. With no `invoice`, a minimum changes nothing.
+
+## Limits
+
+**Works and names**
+
+- "1:30" is 90 seconds, and not an hour and a half.
+- An excerpt is listed as a work of its own, and earns nothing without its own agreements.
+- Any difference that isn't [listed above](#when-two-names-are-the-same) makes two names, so a holder
+  is paid twice, or a cost isn't deducted. "OBrien" differs from "O'Brien", "J.S. Bach" from
+  "J. S. Bach", "Ines" from "Inés", and a Latin A from a Cyrillic one.
+
+**Amounts**
+
+- A run has one currency, which is only a label, and is always billed to two decimal places. So 10% of
+  1,005 yen is 100.50, and an amount in dinars with three places is refused.
+- Each agreement is rounded by itself, so that a holder can check their own line. That can add half a
+  cent for each agreement on each evening: two holders with 50% of 1,000.01 get 500.01 each.
+- No amount can be above 92,233,720,368,547,758.07. Nor can these sums: any evening's permitted costs
+  (even after `through`), a holder's royalties before the advance, what they're owed to date, their
+  earlier bills, and the totals that are due, credited and held over.
+
+**Billing in stages**
+
+- An interim invoice doesn't say that it left later evenings out, so a mistyped year can go unbilled
+  until the final one.
+- Forgetting `through` makes an invoice final, and no interim one can follow its record.
 - Changed terms apply from the run's start. With a new percent, or a new holder of the rights, the
   evenings that were already billed are worked out again.
+- The program knows only the records that you give it, and not what was really sent. If you leave out
+  the newest, whatever was on it is billed again. A record from the same company's other run isn't
+  noticed either.
+- Records' counts aren't compared with each other. Two records that each have an `earlier_count` of 1
+  are accepted, though a third must be missing.
+- A record that lacks `company`, `currency` or `earlier_count` is checked only by those it has.
+- Correcting the company's name means correcting it in the records too.
 
-## Holding over small amounts
+**Reading JSON in your own program**
 
-Give a run a `minimum_bill` to let small amounts build up. If an interim invoice would bill a holder
-less than that, the whole amount is held over: they're due 0.00, the total due leaves it out, and the
-record has them billed 0.00. It's still owed, so the next invoice picks it up by itself. Exactly the
-minimum is billed.
+- Use `json.decode_strict`, as the command does. `json.decode` loses a misspelled field such as
+  "advnce".
+- When a running time is refused, the error's `path` and `public_message()` name the work, but `"{e}"`
+  leaves it out.
 
-Each holder is compared separately, with their royalties and fees together, after the advance and what
-was billed before. The minimum doesn't apply to overbilled amounts or credits. **A final invoice holds
-nothing over,** however small, since there may never be another to pick it up.
+**Time taken**
 
-Add `"minimum_bill": 150.00` to the run above, and invoice "1" holds over Bo's 120.00:
-
-    Holder: Bo
-      Ember, as composer
-        2027-03-05: 2% of 6,000.00                      120.00
-        Short of the run's guarantee so far: 380.00
-      Owed to date: 120.00
-      Held over                                        -120.00
-      Due                                                 0.00
-
-    ...
-
-    TOTAL DUE, USD                                      400.00
-    TOTAL HELD OVER, USD                                120.00
-
-Invoice "2" then bills Bo 240.00. Neither line about holding over is printed when it's zero.
-
-In JSON, each holder has `held_over`, and the invoice has `total_held_over`. They're there only if the
-run has both `invoice` and `minimum_bill`, and on a final invoice they're 0.00. With no `invoice`, a
-minimum changes nothing.
-
-## When two names are the same
-
-Kinds of cost and a record's company, currency and holders are matched, and repeated holders, listed
-titles, labels, costs and invoice numbers are found, without regard to case, invisible characters or
-how an accent was typed. The invisible characters are Unicode's default ignorable ones, U+FFF9 to
-U+FFFB, and every control character that isn't white space. U+2800, a blank Braille cell, counts as a
-space. Spaces at either end are ignored, and any gap between words counts as one space. Turkish ı and
-İ count as i, and each of these groups counts as one mark:
-
-- apostrophes: U+0027, U+2018, U+2019 and U+02BC
-- double quotes: U+0022, U+201C and U+201D
-- hyphens and dashes: U+002D, U+2010 to U+2014, and U+2212
-
-Any other difference makes two names, so both holders are paid, or the cost isn't deducted. "OBrien"
-differs from "O'Brien", "J.S. Bach" from "J. S. Bach", and "Ines" from "Inés". Look-alike letters of
-different alphabets differ too, such as a Latin and a Cyrillic A. Names are printed as they were
-entered.
-
-A program or an agreement has to spell a title exactly. If its title would count as a repeat of a
-listed one, the refusal gives the listed title and says that it's typed differently.
+- It grows with agreements times the number of evenings and works. A run of 10,000 evenings, each with
+  three of 300 works, and 900 agreements takes about a quarter of a second.
+- It also grows with costs times permitted kinds. Matching 20,000 costs against 100 kinds takes about
+  half a second.
+- Earlier invoices add about a second for each million entries.
 
 ## The library
 
 Add this folder to your project with `stet add DIR local/royalties`. [royalties.stet](royalties.stet)
-lists what you can use. Build a `Run` (src/run.stet has its fields) and pass it to `calculate`. That
-does no input or output, and fails with `TooLarge` or a `Problem`, which has a case for each mistake
-(src/problem.stet). `render` lays out the result. To bill in stages, set the run's `invoice` to a
-`Stage`, and push each invoice's `record` onto its `earlier_invoices`. To hold over small amounts,
-set its `minimum_bill` too. The fields that only some invoices have in JSON are optionals, which are
-none on the others.
-
-If you read a run from JSON, use `json.decode_strict`, as the command does. With `json.decode`, a
-misspelled field such as "advnce" is lost. When a running time is refused, the error's `path` and
-`public_message()` name the work, though `"{e}"` leaves it out.
+lists what you can use. Build a [`Run`](src/run.stet) and pass it to `calculate`, which does no input
+or output. It returns an `Invoice`, or fails with `TooLarge` or a [`Problem`](src/problem.stet), which
+has a case for each mistake. `render` lays out the invoice. The fields are those of the JSON, and the
+ones that only some invoices have are optionals.
 
 ```stet
 import time
 import local/royalties { Agreement, Evening, Holder, Run, RunningTime }
 
-test "five percent of three quarters of the house" {
+test "ten percent of the house" {
   date = time.Date { year: 2027, month: 3, day: 5 }
-  terms = Agreement { work: "Dawn", role: :choreographer, percent: 5, guarantee: :per_evening(150) }
+  terms = Agreement { work: "Dawn", role: :composer, percent: 10 }
   bill = royalties.calculate(Run {
     company: "Harbor Ballet",
     currency: "USD",
-    works: Map.of_pairs([
-      ("Dawn", RunningTime { seconds: 1800 }),
-      ("Reel", RunningTime { seconds: 600 }),
-    ]),
-    evenings: [Evening { date, program: ["Dawn", "Reel"], receipts: 8000 }],
-    holders: [Holder { name: "Ines Varga", advance: 100, agreements: [terms] }],
+    works: Map.of_pairs([("Dawn", RunningTime { seconds: 1800 })]),
+    evenings: [Evening { date, program: ["Dawn"], receipts: 1000 }],
+    holders: [Holder { name: "Ann", agreements: [terms] }],
   })
 
-  expect bill.holders[0].earned == 300 and bill.total == 200
+  expect bill.total == 100
 }
 ```
 
 ## What's proved
 
-The library and the command share one calculation, `invoice.calculate`. For every invoice it makes:
+The library and the command share one calculation. `stet prove` shows that, for every run:
 
-- It covers all of the run's evenings, or if it's interim, just those on or before its date. Only
-  those evenings are divided and earn royalties.
-- A cost is deducted if its kind is permitted, and otherwise it's listed as not permitted. None is
-  dropped or counted twice.
-- An evening's receipts, less its permitted costs, are divided exactly among all the works on its
-  program. Each share is less than a cent from its exact proportion of the running time. If those
-  costs are more than the receipts, each share is zero.
-- The odd cents go to the works that lost most by rounding down, and in a tie to the earlier one. So
-  a place on the program never gets less than a shorter one on the same evening.
-- An agreement earns on the evenings when its work was performed, and on no others.
-- It earns the greater of its percentage and its guarantee, by the evening or by the run as agreed.
-  A guarantee for the run doesn't apply on an interim invoice, or if the work was never performed.
-- A holder's advance is deducted once, from royalties only, and never by more than they come to.
-- A holder's share is royalties, less the advance, plus fees. Percentages and fees are rounded to the
-  nearest cent, with a half going up.
-- A holder is due their share, less what was billed before and what's held over, and never below
-  zero. If too much was billed, an interim invoice shows that as overbilled, and a final one credits it.
-- An amount is held over just when the invoice is interim and the amount is below the run's
-  `minimum_bill`. It's held over whole, and the record has that holder billed 0.00.
-- The three totals are the sums of what's due, credited and held over, and the record has what each
-  holder is due and credited. It also has the run's company and currency, and its number of records.
+- The invoice follows the [six steps](#how-an-invoice-is-worked-out) above. Each share is less than a
+  cent from its exact proportion, and is never less than that of a shorter work on the same evening.
+- The evenings that it covers, and each holder's amounts, follow the rules for
+  [billing in stages](#billing-in-stages) and holding over. Each total is the sum of the holders'.
+- Its record has what each holder was billed and credited, and the run's company, currency and number
+  of records.
 - Nobody is credited more than was billed for them, or both billed and credited.
+- A run with a mistake from the [two lists](#mistakes-that-are-refused) is refused. Any other is refused
+  only if one of the sums under [Limits](#limits) really is too large.
 
-Comparing one invoice with another (src/cross_invoice_proofs.stet):
+It also compares one invoice with another:
 
 - After a final invoice, each holder's bills less their credits are exactly what a single invoice for
   the run gives them, whatever the earlier invoices were.
 - Invoicing again under a new number, with the last record added and nothing else changed, bills and
   credits nothing.
 - An invoice's record is refused in a run with another company or currency, or with fewer other
-  records than the invoice was made with.
-- Adding an invoice's record to its own run never gets the run refused for a mistake, if the next
-  invoice has a new number, and is either final or follows an interim one that stops no later.
+  records than it was made with.
+- Adding an invoice's record to its own run is never a mistake, if the next invoice has a new number,
+  and is either final or follows an interim one that stops no later.
 - Adding a `minimum_bill` changes nobody's credit or overbilled amount. It changes what a holder is
   due only if their own amount is held over.
 
-A run is always refused if it has any of these mistakes:
-
-- a work or a holder that's listed twice
-- two evenings with the same date and label
-- a performance with no label that shares its date
-- two costs of the same kind and amount on one evening
-- two agreements for the same holder, work and role
-- a title that isn't listed in `works`
-- a work whose percents add up to over 100
-- an agreement with neither a percent above 0 nor a guarantee
-- one of the eight mistakes under [Billing in stages](#billing-in-stages)
-
-Any other run is refused only as too large, and only if one of these really is above
-92,233,720,368,547,758.07: any evening's permitted costs, a holder's royalties before the advance,
-what they're owed to date, the sum of their earlier bills, or one of the three totals.
-
-All of these proofs have three limits:
-
-- They cover the calculation, if it doesn't run out of memory. Reading a run and printing its invoice
-  are only tested. The command also refuses what it can't read as a run, such as a negative amount.
-- Deciding [when two names are the same](#when-two-names-are-the-same) is only tested. That's how
-  permitted costs, repeats, another company's or currency's records and a holder's earlier bills are
-  found. Someone who's entered under two different names is paid twice.
-- Earlier bills and credits are just those in `earlier_invoices`. A list that passes the checks can
-  still be incomplete, or differ from what was really sent for this run.
+The proofs assume that the calculation doesn't run out of memory. They take the comparison of names
+as given, and count only the bills and credits in `earlier_invoices`.
 
 ## What's only tested
 
-- That comparing names (`names.key`) ignores case, extra spaces, invisible characters and how an
-  accent, an apostrophe, a double quote or a hyphen was typed, and tells other spellings apart.
-- That the order of evenings, holders and agreements changes nobody's share.
-- That the command and royalties.stet pass a run to `invoice.calculate`, and its invoice back.
-- Reading JSON and running times. That includes refusing an unknown field, a field or a title that's
-  given twice, and a guarantee with both `per_evening` and `per_run`.
-- Which mistake a refusal names, which title or record it gives, the error messages and the exit codes.
-- The printed and JSON invoices, and that a record reads back from JSON. The printed box office,
-  royalties, advances, fees, earlier bills, credits, amounts held over and totals are checked on
-  generated runs. The layout, and the note that a guarantee is short, are checked on examples.
+These parts have no proof, and `stet test --scripts` tries them:
 
-Whole invoices are also compared with a plain model, on generated runs and on generated series of
-stages and corrections. The time taken grows with agreements times the number of evenings and works:
-10,000 evenings, each with three of 300 works, and 900 agreements take about a quarter of a second.
-Earlier invoices add about a second for each million entries.
+- deciding when two names are the same, which is how repeats, permitted costs, another company's or
+  currency's records and a holder's earlier bills are found
+- reading JSON and running times, including a record that an invoice printed
+- printing an invoice as text or JSON
+- choosing which mistake a refusal names, its message and the exit code
+- passing a run from the command or royalties.stet to the calculation, and its invoice back
+
+The printed amounts are checked on generated runs, while the layout and the note that a guarantee is
+short are checked on examples. The tests also compare whole invoices with a plain model, on generated
+runs, stages and corrections. That the order of evenings, holders and agreements doesn't change what
+anyone is due is only tested too.
+
+## Where to read more
+
+[NOTES.md](NOTES.md) has the rules that must always hold, and the finer ones that this page leaves
+out. [AGENTS.md](AGENTS.md) shows a programmer around the code.

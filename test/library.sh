@@ -76,3 +76,8 @@ test "a caller can hold over a small amount" {
 }
 END
 stet test src/caller.stet
+
+# README.md's example of the library has to work as it's shown.
+awk '/^```/ { inside = ($0 == "```stet"); next } inside' "$library/README.md" > src/readme.stet
+grep -q '^test ' src/readme.stet
+stet test src/readme.stet
