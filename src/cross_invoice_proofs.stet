@@ -6,7 +6,7 @@ import ./money { Money }
 import ./names
 import ./records
 import ./repeats
-import ./run { Holder, Name, Record, Run, Stage }
+import ./run { Holder, Record, Run, Stage }
 import ./validation
 
 // After a final invoice, each holder's bills less their credits are what a single invoice gives.

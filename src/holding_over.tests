@@ -1,7 +1,7 @@
 // Holds over the amounts that are below a run's minimum bill.
 import ./invoice { Invoice, calculate }
 import ./money { Money }
-import ./run { Entry, Fee, Holder, Record, Run, Stage }
+import ./run { Entry, Fee, Run }
 import ./samples { dues, final, followed_by, interim, record_of, three_months, with_minimum }
 
 fn held_over(bill: Invoice) -> List<Money?> { bill.holders.map(statement => statement.held_over) }

@@ -1,5 +1,5 @@
 // Adds up what a run's earlier invoices billed and credited for each holder.
-import ./money { Amount, Money }
+import ./money { Money }
 import ./names
 import ./problem { Problem }
 import ./run { Entry, Holder, Record, Run }

@@ -1,5 +1,5 @@
 // These tests run the real main on a simulated machine.
-import server/scenarios { CommandResult, run_command, start_command }
+import server/scenarios { CommandResult, run_command }
 import ./model { History, Plan }
 import ./run { Entry, Name, Record }
 import ./samples { dues, final, interim, monthly_records, premiere, three_months, with_minimum }

@@ -2,7 +2,7 @@
 // mistakes as they're named.
 import ./invoice { calculate }
 import ./problem { Problem }
-import ./run { Agreement, Cost, Evening, Holder, Record, Run }
+import ./run { Cost, Evening, Record, Run }
 import ./running_time { RunningTime }
 import ./samples { billing, final, interim, march, premiere }
 
